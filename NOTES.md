@@ -1,0 +1,17 @@
+# Notes
+
+## Open questions
+- **What is a disagreement, where a case has several forms?** Here it's any form that only one of
+  the two sides gives. The whole answer is held back until each such form has a ruling, since a key
+  with only the undisputed forms could have a student marked wrong.
+- **May the teacher give a form that neither side gives?** Not today. If she rules every form of a
+  case wrong, it stays out of the key.
+
+## What must always hold
+1. A form that the rules and the old module disagree on is not in the key until I have ruled on it.
+2. An answer in the key has every correct form, so no student is marked wrong unfairly.
+3. A form that I ruled wrong is never in the key, and my rulings are never lost.
+4. A noun that isn't in the dictionary, or whose entry is faulty, is reported and never guessed at.
+5. Every exercise has its answer in the key.
+6. The comparison covers every form of every noun.
+7. An explanation shows the changes that really made the form.
