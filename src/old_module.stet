@@ -1,0 +1,11 @@
+// The school's older Python module, legacy/taivutus.py. old_module.py answers the port.
+import glue
+
+// A dictionary entry as the old module has it. Nothing in it has been checked.
+pub data Entry { kotus_type: Int, gradation: Text, stem: Text, english: Text }
+
+pub port OldModule {
+  headwords() readonly -> List<Text>
+  lookup(word: Str) readonly -> Entry? fails glue.LibraryError
+  inflect(word: Str, case: Str, is_plural: Bool) readonly -> List<Text> fails glue.LibraryError
+}
