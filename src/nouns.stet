@@ -1,0 +1,121 @@
+// Looks a noun up in the old module's dictionary, and validates its entry.
+import unicode
+import ./old_module { Entry, OldModule }
+
+pub const letters = "abcdefghijklmnopqrstuvwxyzåäö"
+
+// The inflection types that the rules cover, with the model words and numbers of the Institute for
+// the Languages of Finland (Kotus). `tail` is how many letters of the stem follow the consonants
+// that alternate, for a type that can have gradation.
+pub table NounType | kotus: Int | model: Str | stem_ends: Str   | tail: Size? {
+  valo             | 1          | "valo"     | "o u y ö"        | 1
+  palvelu          | 2          | "palvelu"  | "o u y ö"        | none
+  valtio           | 3          | "valtio"   | "io iö eo eö"    | none
+  risti            | 5          | "risti"    | "i"              | 1
+  paperi           | 6          | "paperi"   | "i"              | none
+  ovi              | 7          | "ovi"      | "e"              | 1
+  kala             | 9          | "kala"     | "a"              | 1
+  koira            | 10         | "koira"    | "a ä"            | 1
+  omena            | 11         | "omena"    | "a"              | none
+  kulkija          | 12         | "kulkija"  | "a ä"            | none
+  maa              | 18         | "maa"      | "aa ii uu yy ää" | none
+  suo              | 19         | "suo"      | "ie uo yö"       | none
+  uni              | 24         | "uni"      | "e"              | none
+  pieni            | 26         | "pieni"    | "e"              | none
+  kasi             | 27         | "käsi"     | "te"             | 1
+  kytkin           | 33         | "kytkin"   | "me"             | 3
+  nainen           | 38         | "nainen"   | "se"             | none
+  vastaus          | 39         | "vastaus"  | "kse"            | none
+  vieras           | 41         | "vieras"   | "aa ee ii ää"    | 2
+  hame             | 48         | "hame"     | "ee"             | 2
+}
+
+// Kotus's kinds of consonant gradation. The weak grades are in the rules.
+pub table Gradation | letter: Str | strong: Str {
+  kk_k              | "A"         | "kk"
+  pp_p              | "B"         | "pp"
+  tt_t              | "C"         | "tt"
+  k_lost            | "D"         | "k"
+  p_v               | "E"         | "p"
+  t_d               | "F"         | "t"
+  nk_ng             | "G"         | "nk"
+  mp_mm             | "H"         | "mp"
+  lt_ll             | "I"         | "lt"
+  nt_nn             | "J"         | "nt"
+  rt_rr             | "K"         | "rt"
+  k_j               | "L"         | "k"
+  k_v               | "M"         | "k"
+}
+
+// A stem's gradation, and how many of its letters come before the consonants that alternate.
+pub data Alternation { gradation: Gradation, at: Size }
+
+// Only this module can make a Noun, so each one comes from a valid entry.
+pub type Noun {
+  pub readonly word: Text,
+  pub readonly english: Text,
+  pub readonly kind: NounType,
+  pub readonly stem: Text,
+  pub readonly alternation: Alternation?,
+}
+
+pub type Refusal = unknown | faulty(why: Text)
+
+pub fn Refusal.message(self, word: Str) -> Text {
+  match self {
+    :unknown => "{word}: unknown noun"
+    :faulty(why) => "{word}: faulty entry in the old module: {why}"
+  }
+}
+
+// Returns a word as the dictionary would spell it. Some keyboards type ä as two characters.
+pub fn normalize(typed: Str) -> Text { unicode.nfc(unicode.lower(unicode.trim(typed))) }
+
+pub fn Noun.find(word: Str) -> Noun {
+  // A noun is never guessed at: it's the word that was asked for, with the dictionary's own stem.
+  claim if succeeds {
+    result.word == word
+      and OldModule.lookup.calls.size == 1
+      and OldModule.lookup(word: word) returned some(Entry { stem: result.stem, .. })
+  }
+
+  found = OldModule.lookup(word) catch e { fail Refusal.faulty(e.message) }
+  entry = found else fail Refusal.unknown
+  validate(word, entry)
+}
+
+fn validate(word: Str, entry: Entry) -> Noun {
+  claim if succeeds { result.word == word and result.stem == entry.stem }
+
+  kind = NounType.all.first_where(each => each.kotus == entry.kotus_type)
+    else fail Refusal.faulty("the rules don't cover type {entry.kotus_type}")
+  if not entry.stem.chars.all(letter => letters.chars.has(letter)) {
+    fail Refusal.faulty("the stem {entry.stem} isn't all lower-case Finnish letters")
+  }
+
+  if not kind.stem_ends.words().any(end => entry.stem.ends_with(end)) {
+    fail Refusal.faulty("a stem of type {kind.kotus} has to end in one of: {kind.stem_ends}")
+  }
+
+  if entry.english.is_blank() { fail Refusal.faulty("it has no meaning") }
+
+  alternation = find_alternation(entry, kind)
+  Noun { word, english: entry.english, kind, stem: entry.stem, alternation }
+}
+
+fn find_alternation(entry: Entry, kind: NounType) -> Alternation? {
+  if entry.gradation.is_empty() { return none }
+  gradation = Gradation.all.first_where(each => each.letter == entry.gradation)
+    else fail Refusal.faulty("there's no gradation {entry.gradation}")
+  tail = kind.tail else fail Refusal.faulty("the rules don't cover gradation in type {kind.kotus}")
+
+  // A word's first letter never alternates.
+  stem = entry.stem.char_list()
+  strong = gradation.strong.char_list()
+  at = stem.size - tail - strong.size
+  if at < 1 or stem[at..at + strong.size] != strong {
+    fail Refusal.faulty("the stem has no {gradation.strong} for gradation {gradation.letter}")
+  }
+
+  Alternation { gradation, at }
+}
