@@ -44,7 +44,18 @@ pub fn identity(alphabet_size: Size) -> Transducer {
   Transducer { states: [State { arcs, is_final: true }] }
 }
 
-pub fn Transducer.state_count(self) -> Size { @states.size }
+// Copies these strings, and has no output for any other.
+pub fn accepting(strings: [List<Symbol>]) -> Transducer {
+  explore(List<Symbol>(), prefix => {
+    var next = Set<Symbol>()
+    for string in strings {
+      if string.starts_with(prefix) and string.get(prefix.size) is some(symbol) { next.add(symbol) }
+    }
+
+    moves = next.map(symbol => Move { input: symbol, output: [symbol], target: prefix + [symbol] })
+    Behavior { moves, is_final: strings.has(prefix) }
+  })
+}
 
 // Removes the states from which no final state can be reached, apart from the start.
 fn Transducer.trimmed(take self) -> Transducer {

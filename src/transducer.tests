@@ -70,5 +70,14 @@ test "states that lead nowhere are removed" {
     is_final: [false, false, true],
   }
 
-  expect sketch.build().state_count() == 2 and sketch.build().apply([0]) == [[2, 2]]
+  expect sketch.build().states.size == 2 and sketch.build().apply([0]) == [[2, 2]]
+}
+
+test "an acceptor copies its own strings and no others" (strings: List<Written>) {
+  accepted = strings.map(string => string.map(s => u8(s)))
+  built = accepting(accepted)
+  for input in short_inputs() {
+    expected: List<List<u8>> = if accepted.has(input) { [input] } else { [] }
+    expect built.apply(input) == expected
+  }
 }
