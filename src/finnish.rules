@@ -14,9 +14,12 @@ symbols <A> <B> <C> <D> <E> <F> <G> <H> <I> <J> <K> <L> <M>
 symbols <singular> <plural> <nominative> <genitive> <partitive> <inessive> <elative> <illative>
 symbols <adessive> <ablative> <allative> <essive> <translative>
 
-// Sounds that a later rule decides: A is a or ä, V repeats a vowel, X is a silent consonant, and
-// ° is where a k was lost.
-symbols A V X °
+// Sounds that a later rule decides: A is a or ä, V repeats a vowel, I is the plural's i or j, H is
+// h or nothing, X is a silent consonant, and ° is where a k was lost.
+symbols A V I H X °
+
+// This ends a form that's correct but rare.
+symbols †
 
 let vowel = [aeiouyäö]
 let consonant = [bcdfghjklmnpqrstvwxz X]
@@ -46,6 +49,41 @@ rule After a long vowel, the illative ends in -seen.
 rule The illative ends in -Vn.
   <singular><illative> -> Vn
 
+rule The nominative plural ends in -t.
+  <plural><nominative> -> t
+rule In this type, the genitive plural ends in -Ien.
+  <plural><genitive> -> Ien / [<valo> <risti> <ovi>] _
+rule In this type, the genitive plural ends in -Iden or -Itten.
+  <plural><genitive> -> Iden | Itten / [<valtio> {one syllable} <hame>] _
+rule In this type, the genitive plural ends in -Ien, -Iden or -Itten.
+  <plural><genitive> -> Ien | Iden | Itten / [<palvelu> <paperi>] _
+rule In this type, the genitive plural ends in -Ien, or rarely (†) in -in.
+  <plural><genitive> -> Ien | in† / [<kala> <koira>] _
+rule In this type, the genitive plural ends in -Ien, -Iden or -Itten, or rarely (†) in -in.
+  <plural><genitive> -> Ien | Iden | Itten | in† / <omena> _
+rule In this type, the genitive plural ends in -Iden or -Itten, or rarely (†) in -in.
+  <plural><genitive> -> Iden | Itten | in† / <kulkija> _
+rule In this type, the genitive plural ends in -ten or -Ien.
+  <plural><genitive> -> ten | Ien / [<uni> <pieni> <kytkin> <nainen> <vastaus>] _
+rule In this type, the genitive plural ends in -Ien, or rarely (†) in -ten.
+  <plural><genitive> -> Ien | ten† / <käsi> _
+rule In this type, the genitive plural ends in -Iden or -Itten, or rarely (†) in -ten.
+  <plural><genitive> -> Iden | Itten | ten† / <vieras> _
+rule In this type, the partitive plural ends in -ItA.
+  <plural><partitive> -> ItA / [<valtio> <kulkija> {one syllable} {long stem}] _
+rule In this type, the partitive plural ends in -IA or -ItA.
+  <plural><partitive> -> IA | ItA / [<palvelu> <paperi> <omena>] _
+rule In this type, the partitive plural ends in -IA.
+  <plural><partitive> -> IA
+rule After a long vowel, the illative plural ends in -Isiin or -IHin.
+  <plural><illative> -> Isiin | IHin / <hame> _
+rule After a long vowel, the illative plural ends in -Isiin, or rarely (†) in -IHin.
+  <plural><illative> -> Isiin | IHin† / <vieras> _
+rule The illative plural ends in -IHin.
+  <plural><illative> -> IHin
+
+rule The plural is marked by I.
+  <plural> -> I
 rule The singular has no marker.
   <singular> -> 0
 rule The inessive ends in -ssA.
@@ -85,10 +123,11 @@ rule The short stem ends in a silent consonant, X. It's used alone and before -t
 stage consonant gradation
 
 // A short vowel, and then a consonant that ends its syllable. That consonant may be the stem's.
-let closed = {vowel} {type}? {consonant} {type}? [{consonant} #]
+let closed = {vowel} {type}? I? {consonant} {type}? [{consonant} #]
 
-rule In words like käsi, t becomes s before i.
+rule In words like käsi, t becomes s where an i will follow it.
   <F>t -> s / _ i <käsi>
+  <F>t -> s / _ e <käsi> I
 rule The syllable is closed, so kk weakens to k.
   <A>kk -> k / _ {closed}
 rule The syllable is closed, so pp weakens to p.
@@ -122,6 +161,39 @@ rule The syllable is closed, so k weakens to v.
   <M>k -> v / _ {closed}
 rule Otherwise the strong grade stays.
   {gradation} -> 0
+
+
+stage plural stems
+
+rule The stem's i is lost before -Ien.
+  i -> 0 / _ [<risti> <paperi>] Ien
+rule The stem's i becomes e before the plural I.
+  i -> e / _ [<risti> <paperi>] I
+rule The stem's e is lost before the plural I.
+  e -> 0 / _ [{e stem} <kytkin> <nainen> <vastaus>] I
+rule In this type, a becomes o (and ä becomes ö) before the plural I.
+  a -> o / _ [<kala> <kulkija>] I
+  ä -> ö / _ <kulkija> I
+rule In this type, a or ä is lost before the plural I.
+  [aä] -> 0 / _ <koira> I
+rule In this type, a becomes o before -Iden, -Itten and -ItA.
+  a -> o / _ <omena> I [dt]
+rule In this type, a is either lost or becomes o before the plural I.
+  a -> 0 | o / _ <omena> I
+rule In this type, -ojen and -oja are rare (†).
+  # -> †# / o <omena> I [Ae] n? _
+rule A long vowel is shortened before the plural I.
+  {vowel} -> 0 / _ [<maa> {long stem}] I
+rule The first vowel of ie, uo or yö is lost before the plural I.
+  [iuy] -> 0 / _ {vowel} <suo> I
+rule After two vowels, H is h.
+  H -> h / {vowel} {type} I _
+rule After one vowel, H is left out.
+  H -> 0
+rule Between vowels, the plural I is j.
+  I -> j / {vowel} {type} _ [{vowel} A]
+rule The plural I is i.
+  I -> i
 
 
 stage vowel harmony

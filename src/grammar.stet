@@ -49,8 +49,12 @@ fn input_for(noun: Noun, slot: Slot) -> List<Symbol> {
   names.map(name => symbol(name))
 }
 
-fn spell(output: [Symbol]) -> Text {
-  output.filter(each => each != symbol("#")).map(each => finnish.alphabet[each]).join("")
+// A rare form is correct, but dated or unusual.
+pub data Form { text: Text, is_rare: Bool }
+
+fn form_of(output: [Symbol]) -> Form {
+  names = output.map(each => finnish.alphabet[each])
+  Form { text: names.filter(name => name is not "#" | "†").join(""), is_rare: names.has("†") }
 }
 
 // One transducer that gives all of a noun's forms.
@@ -64,7 +68,8 @@ pub fn Paradigm.of(take noun: Noun) -> Paradigm {
   Paradigm { noun, transducer: whole }
 }
 
-// Returns every form that the rules allow.
-pub fn Paradigm.forms(self, slot: Slot) -> List<Text> {
-  @transducer.apply(input_for(@noun, slot)).map(output => spell(output))
+// Returns every form that the rules allow, with the rare ones last.
+pub fn Paradigm.forms(self, slot: Slot) -> List<Form> {
+  forms = @transducer.apply(input_for(@noun, slot)).map(output => form_of(output))
+  forms.sorted_by(form => form.is_rare)
 }

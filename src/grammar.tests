@@ -1,9 +1,16 @@
 // The expected forms were written by hand, and don't come from the rules or the old module.
+import ./old_module { OldModule }
 import ./slots { Case, Number }
+
+fn marked(form: Form) -> Text {
+  if form.is_rare { "{form.text}†" } else { form.text }
+}
 
 fn forms(word: Str, number: Number, cases: [Case]) -> Text {
   paradigm = Paradigm.of(Noun.find(word))
-  cases.map(case => paradigm.forms(Slot { case, number }).join("/")).join(" ")
+  cases
+    .map(case => paradigm.forms(Slot { case, number }).map(form => marked(form)).join("/"))
+    .join(" ")
 }
 
 test "kauppa has every case in the singular" {
@@ -50,5 +57,58 @@ test "each type and each gradation has its singular" {
     word = expected.cut(' ').0
     expect forms(word, :singular, [:nominative, :genitive, :partitive, :illative, :essive])
       == expected
+  }
+}
+
+test "kauppa has every case in the plural" {
+  expect forms("kauppa", :plural, Case.all[..6])
+    == "kaupat kauppojen/kauppain† kauppoja kaupoissa kaupoista kauppoihin"
+  expect forms("kauppa", :plural, Case.all[6..])
+    == "kaupoilla kaupoilta kaupoille kauppoina kaupoiksi"
+}
+
+test "each type has its plural, with every variant" {
+  for (word, expected) in [
+    ("katu", "katujen katuja katuihin kaduissa"),
+    ("puhelu", "puhelujen/puheluiden/puheluitten puheluja/puheluita puheluihin puheluissa"),
+    ("museo", "museoiden/museoitten museoita museoihin museoissa"),
+    ("äiti", "äitien äitejä äiteihin äideissä"),
+    ("paperi", "paperien/papereiden/papereitten papereja/papereita papereihin papereissa"),
+    ("mäki", "mäkien mäkiä mäkiin mäissä"),
+    ("aika", "aikojen/aikain† aikoja aikoihin ajoissa"),
+    ("poika", "poikien/poikain† poikia poikiin pojissa"),
+    ("reikä", "reikien/reikäin† reikiä reikiin rei'issä"),
+    ("ruoka", "ruokien/ruokain† ruokia ruokiin ruoissa/ruuissa"),
+    ("tekijä", "tekijöiden/tekijöitten/tekijäin† tekijöitä tekijöihin tekijöissä"),
+    ("puu", "puiden/puitten puita puihin puissa"),
+    ("yö", "öiden/öitten öitä öihin öissä"),
+    ("tie", "teiden/teitten teitä teihin teissä"),
+    ("meri", "merten/merien meriä meriin merissä"),
+    ("saari", "saarten/saarien saaria saariin saarissa"),
+    ("käsi", "käsien/kätten† käsiä käsiin käsissä"),
+    ("soitin", "soitinten/soittimien soittimia soittimiin soittimissa"),
+    ("nainen", "naisten/naisien naisia naisiin naisissa"),
+    ("jänis", "jänisten/jäniksien jäniksiä jäniksiin jäniksissä"),
+    ("opas", "oppaiden/oppaitten/opasten† oppaita oppaisiin/oppaihin† oppaissa"),
+    ("liike", "liikkeiden/liikkeitten liikkeitä liikkeisiin/liikkeihin liikkeissä"),
+  ] {
+    expect forms(word, :plural, [:genitive, :partitive, :illative, :inessive]) == expected
+  }
+}
+
+test "omena has two plural stems" {
+  expect forms("omena", :plural, [:genitive]) == "omenoiden/omenoitten/omenien/omenojen†/omenain†"
+  expect forms("omena", :plural, [:partitive, :illative, :inessive])
+    == "omenoita/omenia/omenoja† omeniin/omenoihin omenissa/omenoissa"
+}
+
+test "every slot of every noun has forms, in plain letters and with no repeats" {
+  for word in OldModule.headwords() {
+    paradigm = Paradigm.of(Noun.find(word))
+    for slot in Slot.all() {
+      texts = paradigm.forms(slot).map(form => form.text)
+      expect texts.size > 0 and Set.of(texts).size == texts.size
+      expect texts.all(text => text.chars.all(letter => "'{nouns.letters}".chars.has(letter)))
+    }
   }
 }

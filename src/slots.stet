@@ -23,10 +23,7 @@ pub fn Slot.name(self) -> Text { "{@case.name} {@number.name}" }
 
 // Every slot, in the order of a table's rows.
 pub fn Slot.all() -> List<Slot> {
-  var slots = List<Slot>()
-  for case in Case.all {
-    for number in Number.all { slots.push(Slot { case, number }) }
-  }
+  claim every slot: Slot { result.has(slot) }
 
-  slots
+  Case.all.flat_map(case => [Slot { case, number: :singular }, Slot { case, number: :plural }])
 }

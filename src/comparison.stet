@@ -1,0 +1,69 @@
+// Sets the rules' forms beside the old module's.
+import ./grammar { Form, Paradigm }
+import ./nouns { Noun, Refusal }
+import ./old_module { OldModule }
+import ./slots { Slot }
+
+// What each side gives for one slot of a noun.
+pub data Cell { slot: Slot, by_rules: List<Form>, by_old_module: List<Text> }
+
+pub fn Cell.rules_give(self, text: Str) -> Bool { @by_rules.any(form => form.text == text) }
+
+// Returns the forms that only one side gives.
+pub fn Cell.disputed(self) -> List<Text> {
+  claim every text: Text {
+    result.has(text) == (@rules_give(text) != @by_old_module.has(text))
+  }
+
+  @by_rules.map(form => form.text).filter(text => not @by_old_module.has(text))
+    + @by_old_module.filter(text => not @rules_give(text))
+}
+
+// A noun with all its forms from both sides.
+pub type Compared { pub readonly paradigm: Paradigm, pub readonly cells: List<Cell> }
+  claim every slot: Slot { @cells.any(cell => cell.slot == slot) }
+
+pub fn Compared.of(word: Str) -> Compared {
+  claim if succeeds { result.paradigm.noun.word == word }
+
+  paradigm = Paradigm.of(Noun.find(word))
+
+  // This catches a wrong stem or type, which both sides would inflect in the same wrong way.
+  basic_forms = paradigm.forms(Slot { case: :nominative, number: :singular }).map(form => form.text)
+  if basic_forms != [word] {
+    fail Refusal.faulty("its stem and type make the basic form {basic_forms.join(" or ")}")
+  }
+
+  cells = compare_slots(paradigm, Slot.all())
+  Compared { paradigm, cells }
+}
+
+fn compare_slots(paradigm: Paradigm, slots: [Slot]) -> List<Cell> {
+  claim if succeeds {
+    every slot in slots { result.any(cell => cell.slot == slot) }
+  }
+
+  var cells = List<Cell>()
+  for at, slot in slots {
+    invariant every done in slots[..at] { cells.any(cell => cell.slot == done) }
+
+    cells.push(compare_slot(paradigm, slot))
+  }
+
+  cells
+}
+
+fn compare_slot(paradigm: Paradigm, slot: Slot) -> Cell {
+  claim if succeeds { result.slot == slot }
+
+  is_plural = slot.number is :plural
+  by_old_module = OldModule.inflect(paradigm.noun.word, slot.case.name, is_plural) catch e {
+    fail Refusal.faulty("it can't be inflected in the {slot.name()}: {e.message}")
+  }
+
+  Cell { slot, by_rules: paradigm.forms(slot), by_old_module }
+}
+
+pub fn Compared.cell(self, slot: Slot) -> read Cell {
+  @cells.first_where(cell => cell.slot == slot) else panic("every slot has a cell")
+}
