@@ -1,0 +1,36 @@
+import system { FakeDisk }
+
+with Fs, Disk, FileInfo, FileControl = FakeDisk.new()
+
+const partitive = Slot { case: :partitive, number: :singular }
+const merta = Ruling { noun: "meri", slot: partitive, form: "merta", verdict: :right }
+
+test "a ruling is about one form in one slot of one noun" {
+  save("rulings.json", [merta])
+  saved = load("rulings.json")
+  expect saved.verdict("meri", partitive, "merta") == :right
+  expect saved.verdict("meri", partitive, "mertä") is none
+  expect saved.verdict("merta", partitive, "merta") is none
+  expect saved.verdict("meri", Slot { ..partitive, number: :plural }, "merta") is none
+}
+
+test "the teacher can change her mind" {
+  save("rulings.json", [merta])
+  save("rulings.json", [Ruling { ..merta, verdict: :wrong }])
+  expect load("rulings.json").verdict("meri", partitive, "merta") == :wrong
+}
+
+test "what's saved is read back" (first: List<Ruling>, second: List<Ruling>) {
+  expect load("rulings.json").rulings.is_empty()
+  save("rulings.json", first)
+  save("rulings.json", second)
+  expect load("rulings.json").rulings == first + second
+}
+
+test "a damaged file is refused and left alone" {
+  damaged = each("", `{}`, `{"rulings": [`, `{"rulings": [], "more": 1}`)
+  io.save("rulings.json", damaged)
+  expect load("rulings.json") fails json.Error { .. }
+  expect save("rulings.json", [merta]) fails json.Error { .. }
+  expect io.read_text("rulings.json") == damaged
+}
