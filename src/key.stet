@@ -1,0 +1,92 @@
+// Decides what goes in the answer key.
+import ./comparison { Cell, Compared }
+import ./grammar { Form }
+import ./nouns { Noun }
+import ./rulings { Rulings }
+import ./slots { Slot }
+
+// Only `settle` makes an Answer, and tables, exercises and the key get their forms from nothing
+// else.
+pub type Answer { pub readonly forms: List<Form> }
+  claim @forms.size > 0
+
+pub type Outcome = settled(Answer) | awaits_ruling | all_ruled_wrong
+
+spec fn Answer.has(self, text: Str) -> Bool { @forms.any(form => form.text == text) }
+
+// Returns the disputed forms that the teacher hasn't ruled on.
+pub fn unruled(word: Str, cell: Cell, rulings: Rulings) -> List<Text> {
+  cell.disputed().filter(text => rulings.verdict(word, cell.slot, text) is none)
+}
+
+pub fn settle(word: Str, cell: Cell, rulings: Rulings) -> Outcome {
+  // Nothing doubtful is in the key: both sides give each form, or the teacher ruled it right. And
+  // nothing is there that she ruled wrong.
+  claim if result is :settled(answer) {
+    every form in answer.forms {
+      verdict = rulings.verdict(word, cell.slot, form.text)
+      verdict == :right
+        or (verdict is none and cell.rules_give(form.text) and cell.by_old_module.has(form.text))
+    }
+  }
+
+  // No student is marked wrong for a form that either side gives, unless the teacher ruled it
+  // wrong.
+  claim if result is :settled(answer) {
+    every text: Text {
+      answer.has(text)
+        == ((cell.rules_give(text) or cell.by_old_module.has(text))
+          and rulings.verdict(word, cell.slot, text) != :wrong)
+    }
+  }
+
+  // An answer is held back only for a missing ruling, or because no form is left.
+  claim (result is :awaits_ruling)
+    == cell.disputed().any(text => rulings.verdict(word, cell.slot, text) is none)
+  claim if result is :all_ruled_wrong {
+    every text: Text {
+      if cell.rules_give(text) or cell.by_old_module.has(text) {
+        rulings.verdict(word, cell.slot, text) == :wrong
+      }
+    }
+  }
+
+  if unruled(word, cell, rulings).size > 0 { return :awaits_ruling }
+
+  forms = offered(cell).filter(form => rulings.verdict(word, cell.slot, form.text) != :wrong)
+  if forms.is_empty() { :all_ruled_wrong } else { :settled(Answer { forms }) }
+}
+
+// Returns the forms that either side gives.
+fn offered(cell: Cell) -> List<Form> {
+  claim every text: Text {
+    result.any(form => form.text == text) == (cell.rules_give(text) or cell.by_old_module.has(text))
+  }
+
+  var forms = copy cell.by_rules
+  for text in cell.by_old_module {
+    if not forms.any(form => form.text == text) { forms.push(Form { text, is_rare: false }) }
+  }
+
+  forms
+}
+
+// Returns the answer as it's printed, such as "kauppojen / kauppain†".
+pub fn Answer.text(self) -> Text {
+  @forms.map(form => if form.is_rare { "{form.text}†" } else { form.text }).join(" / ")
+}
+
+// A noun's table, with the teacher's rulings applied.
+pub data Table { noun: Noun, outcomes: Map<Slot, Outcome> }
+
+pub fn Table.of(compared: Compared, rulings: Rulings) -> Table {
+  noun = compared.paradigm.noun
+  Table {
+    noun,
+    outcomes: Map.of(compared.cells, cell => (cell.slot, settle(noun.word, cell, rulings))),
+  }
+}
+
+pub fn Table.outcome(self, slot: Slot) -> read Outcome {
+  @outcomes.get(slot) else panic("every slot has a cell")
+}

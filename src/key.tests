@@ -1,0 +1,67 @@
+import ./rulings { Ruling, Verdict }
+
+const partitive = Slot { case: :partitive, number: :singular }
+
+fn cell_of(by_rules: [Text], by_old_module: [Text]) -> Cell {
+  Cell {
+    slot: partitive,
+    by_rules: by_rules.map(text => Form { text, is_rare: false }),
+    by_old_module: copy by_old_module,
+  }
+}
+
+fn ruled(verdicts: [(Text, Verdict)]) -> Rulings {
+  Rulings {
+    rulings: verdicts.map(((form, verdict)) => Ruling {
+      noun: "meri",
+      slot: partitive,
+      form,
+      verdict,
+    }),
+  }
+}
+
+fn shown(outcome: Outcome) -> Text {
+  match outcome {
+    :settled(answer) => answer.text()
+    :awaits_ruling => "awaits"
+    :all_ruled_wrong => "none"
+  }
+}
+
+fn key_for(by_rules: [Text], by_old_module: [Text], verdicts: [(Text, Verdict)]) -> Text {
+  shown(settle("meri", cell_of(by_rules, by_old_module), ruled(verdicts)))
+}
+
+// Where the two agree, the key has every form.
+expect key_for(["a", "b"], ["b", "a"], []) == "a / b"
+
+// Each disputed form needs a ruling, and the undisputed ones wait with it.
+expect key_for(["a"], ["b"], []) == "awaits"
+expect key_for(["a"], ["b"], [("a", :right)]) == "awaits"
+expect key_for(["a", "b"], ["a"], []) == "awaits"
+expect key_for(["a"], [], []) == "awaits"
+
+// The teacher may side with either, both or neither.
+expect key_for(["a"], ["b"], [("a", :right), ("b", :wrong)]) == "a"
+expect key_for(["a"], ["b", "b"], [("a", :wrong), ("b", :right)]) == "b"
+expect key_for(["a"], ["b"], [("a", :right), ("b", :right)]) == "a / b"
+expect key_for(["a"], ["b"], [("a", :wrong), ("b", :wrong)]) == "none"
+
+// After either side has changed, an earlier ruling settles nothing new, and still counts.
+expect key_for(["a"], ["c"], [("a", :right), ("b", :wrong)]) == "awaits"
+expect key_for(["a"], ["a"], [("b", :right)]) == "a"
+expect key_for(["a", "b"], ["a", "b"], [("b", :wrong)]) == "a"
+
+test "a table holds back just the disputed slot" {
+  unsettled = Table.of(Compared.of("meri"), ruled([]))
+  expect Slot.all().filter(slot => unsettled.outcome(slot) is not :settled(_)) == [partitive]
+
+  settled = Table.of(Compared.of("meri"), ruled([("merta", :right), ("mertä", :wrong)]))
+  expect shown(settled.outcome(partitive)) == "merta"
+}
+
+test "a rare form is marked" {
+  shop = Table.of(Compared.of("kauppa"), ruled([]))
+  expect shown(shop.outcome(Slot { case: :genitive, number: :plural })) == "kauppojen / kauppain†"
+}
