@@ -90,3 +90,9 @@ pub fn Table.of(compared: Compared, rulings: Rulings) -> Table {
 pub fn Table.outcome(self, slot: Slot) -> read Outcome {
   @outcomes.get(slot) else panic("every slot has a cell")
 }
+
+pub fn Table.has_rare_form(self) -> Bool {
+  @outcomes.any(
+    (_, outcome) => outcome is :settled(answer) and answer.forms.any(form => form.is_rare)
+  )
+}
