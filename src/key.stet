@@ -19,6 +19,12 @@ pub fn unruled(word: Str, cell: Cell, rulings: Rulings) -> List<Text> {
   cell.disputed().filter(text => rulings.verdict(word, cell.slot, text) is none)
 }
 
+// The teacher may rule on a disputed form, or change a ruling. Anything else is likely a typing
+// slip.
+pub fn may_rule_on(word: Str, cell: Cell, form: Str, rulings: Rulings) -> Bool {
+  cell.disputed().has(form) or rulings.verdict(word, cell.slot, form) is not none
+}
+
 pub fn settle(word: Str, cell: Cell, rulings: Rulings) -> Outcome {
   // Nothing doubtful is in the key: both sides give each form, or the teacher ruled it right. And
   // nothing is there that she ruled wrong.
@@ -95,4 +101,8 @@ pub fn Table.has_rare_form(self) -> Bool {
   @outcomes.any(
     (_, outcome) => outcome is :settled(answer) and answer.forms.any(form => form.is_rare)
   )
+}
+
+pub fn Table.awaits_ruling(self) -> Bool {
+  @outcomes.any((_, outcome) => outcome is :awaits_ruling)
 }

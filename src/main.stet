@@ -6,7 +6,8 @@ import ./key { Table }
 import ./nouns
 import ./old_module { OldModule }
 import ./reports
-import ./rulings { Rulings }
+import ./rulings { Ruling, Rulings }
+import ./slots { Case, Number, Slot }
 
 // Makes Finnish noun tables and practice sheets.
 data Options {
@@ -15,8 +16,17 @@ data Options {
 }
 
 type Command =
-  | list                 // list the nouns in the dictionary
+  | list  // list the nouns in the dictionary
   | table(nouns: Words)  // print each noun's case table
+  | compare  // check every form of every noun against the old module
+  | rule(noun: Text, case: Case, number: Number, Verdicts)  // rule on disputed forms
+
+data Verdicts {
+  right: List<Text>,  // a form that's correct
+  wrong: List<Text>,  // a form that isn't
+} where right.size + wrong.size > 0, "give a form with --right or --wrong"
+
+Verdicts is cli.Cli { right as "--right FORM", wrong as "--wrong FORM" }
 
 type Words = List<Text> where it.size > 0
 
@@ -79,11 +89,67 @@ fn print_tables(words: [Text], ruled: Rulings) -> u8 {
   found.exit_code()
 }
 
+fn compare(ruled: Rulings) -> u8 {
+  found = find_all(OldModule.headwords())
+  print(reports.comparison_report(found.nouns, ruled))
+  has_open_dispute = found.nouns.any(each => Table.of(each, ruled).awaits_ruling())
+  if has_open_dispute { needs_attention } else { found.exit_code() }
+}
+
+fn find_one(typed: Str) -> Compared {
+  word = nouns.normalize(typed)
+  Compared.of(word) catch refusal {
+    fail Stop { code: needs_attention, message: refusal.message(word) }
+  }
+}
+
+// Saves all of the verdicts, or none of them.
+fn rule(noun: Str, slot: Slot, verdicts: Verdicts, file: Path) -> u8 {
+  compared = find_one(noun)
+  word = compared.paradigm.noun.word
+  cell = compared.cell(slot)
+  earlier = load_rulings(file)
+  added = verdicts.right.map(form => Ruling {
+    noun: word,
+    slot,
+    form: nouns.normalize(form),
+    verdict: :right,
+  })
+    + verdicts.wrong.map(form => Ruling {
+      noun: word,
+      slot,
+      form: nouns.normalize(form),
+      verdict: :wrong,
+    })
+
+  for ruling in added {
+    if not key.may_rule_on(word, cell, ruling.form, earlier) {
+      fail Stop {
+        code: needs_attention,
+        message: "{ruling.form} isn't disputed in the {slot.name()} of {word}",
+      }
+    }
+
+    if added.any(other => other.form == ruling.form and other.verdict != ruling.verdict) {
+      fail Stop { code: needs_attention, message: "{ruling.form} can't be both right and wrong" }
+    }
+  }
+
+  rulings.save(file, added) catch e {
+    fail Stop { code: cannot_run, message: "can't save the rulings: {e}" }
+  }
+
+  print(reports.ruling_result(word, cell, load_rulings(file)))
+  0
+}
+
 fn run(options: Options) -> u8 {
   rulings_file: Path = if options.rulings is some(file) { file.path() } else { "rulings.json" }
   match options.command {
     :list => list()
     :table(words) => print_tables(words, load_rulings(rulings_file))
+    :compare => compare(load_rulings(rulings_file))
+    :rule(noun, case, number, verdicts) => rule(noun, Slot { case, number }, verdicts, rulings_file)
   }
 }
 

@@ -1,5 +1,7 @@
 // These tests run the real main, with the real Python, on a simulated machine.
-import server/scenarios { CommandResult, run_command, write_file }
+import server/scenarios {
+  CommandResult, check_all_or_nothing, check_concurrent, read_file, run_command, write_file,
+}
 
 fn with_tool(scene: fn()) { scenarios.run(main, autostart: false, scene) }
 
@@ -59,5 +61,85 @@ test "damaged rulings stop the run" with scenarios {
     result = run_command("table kauppa")
     expect result.exit_code == 2 and result.stdout == ""
     expect result.stderr.starts_with("nouns: can't read the rulings: ")
+  })
+}
+
+const rule_on_meri = "rule meri partitive singular --right merta --wrong mertä"
+
+test "the comparison lists each disputed form" with scenarios {
+  with_tool(() => {
+    result = run_command("compare")
+    lines = result.stdout.lines().map(line => line.words().list().join(" "))
+    expect result.exit_code == 1 and lines.size == 19
+    expect lines[0] == "meri partitive singular merta only the rules awaits a ruling"
+    expect lines[1] == "meri partitive singular mertä only the old module awaits a ruling"
+    expect lines[18]
+      == "Compared 2112 answers for 96 nouns. Agreed: 2102. Ruled on: 0. Awaiting a ruling: 10."
+  })
+}
+
+test "the comparison passes once every dispute is ruled on" with scenarios {
+  with_tool(() => {
+    for line in run_command("compare").stdout.lines().filter(each => each.contains("only the")) {
+      [noun, case, number, form, _, _, side, ..] = line.words().list() else panic("a row has these")
+      verdict = if side == "rules" { "right" } else { "wrong" }
+      typed = form.replace("'", "’")
+      expect run_command("rule {noun} {case} {number} --{verdict} {typed}").exit_code == 0
+    }
+
+    result = run_command("compare")
+    expect result.exit_code == 0
+      and result.stdout.ends_with("Ruled on: 10. Awaiting a ruling: 0.\n")
+    expect run_command("table omena").stdout.contains("omenoita / omenia / omenoja†\n")
+  })
+}
+
+test "a form enters the table once both sides of its dispute are ruled on" with scenarios {
+  with_tool(() => {
+    expect run_command("rule meri partitive singular --right merta")
+      == CommandResult { stdout: "meri partitive singular: still awaits a ruling on mertä\n" }
+    expect not run_command("table meri").stdout.contains("merta")
+    expect run_command("rule meri partitive singular --wrong mertä")
+      == CommandResult { stdout: "meri partitive singular: the key has merta\n" }
+    expect run_command("table meri").stdout.contains("merta")
+    expect not run_command("table meri --rulings other.json").stdout.contains("merta")
+    expect run_command("rule meri partitive singular --wrong merta").stdout
+      == "meri partitive singular: every form is ruled wrong, so it stays out of the key\n"
+  })
+}
+
+test "a ruling with a slip in it saves nothing" with scenarios {
+  with_tool(() => {
+    for (arguments, message) in [
+      ("{rule_on_meri} --wrong mreta", "mreta isn't disputed in the partitive singular of meri"),
+      (
+        "rule meri genitive singular --wrong meren",
+        "meren isn't disputed in the genitive singular of meri",
+      ),
+      ("{rule_on_meri} --wrong Merta", "merta can't be both right and wrong"),
+      ("rule mari partitive singular --right marta", "mari: unknown noun"),
+    ] {
+      expect run_command(arguments) == CommandResult { exit_code: 1, stderr: "nouns: {message}\n" }
+    }
+
+    expect run_command("rule meri partitive singular").exit_code == 2
+    expect read_file("rulings.json") is none
+  })
+}
+
+test "two rulings at once are both kept" with scenarios {
+  with_tool(() => {
+    check_concurrent(
+      rule_on_meri,
+      "rule veri partitive singular --right verta --wrong vertä",
+      reads: ["table meri veri"],
+    )
+  })
+}
+
+test "whatever fails, the rulings are the old ones or the new ones" with scenarios {
+  with_tool(() => {
+    expect run_command("rule veri partitive singular --right verta --wrong vertä").exit_code == 0
+    check_all_or_nothing(rule_on_meri, reads: ["table meri veri"])
   })
 }

@@ -68,8 +68,11 @@ pub fn Refusal.message(self, word: Str) -> Text {
   }
 }
 
-// Returns a word as the dictionary would spell it. Some keyboards type ä as two characters.
-pub fn normalize(typed: Str) -> Text { unicode.nfc(unicode.lower(unicode.trim(typed))) }
+// Returns a word as the dictionary would spell it. Some keyboards type ä as two characters, or
+// curl an apostrophe.
+pub fn normalize(typed: Str) -> Text {
+  unicode.nfc(unicode.lower(unicode.trim(typed))).replace("’", "'")
+}
 
 pub fn Noun.find(word: Str) -> Noun {
   // A noun is never guessed at: it's the word that was asked for, with the dictionary's own stem.

@@ -44,3 +44,4 @@ test "each fault in an entry is named" {
 
 expect normalize(" Kauppa") == "kauppa"
 expect normalize("PO\u{308}YTA\u{308}") == "pöytä"
+expect normalize("rei’issä") == "rei'issä"

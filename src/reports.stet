@@ -1,7 +1,9 @@
 // What the commands print.
 import unicode
+import ./comparison { Cell, Compared }
 import ./key { Outcome, Table }
 import ./nouns { Noun }
+import ./rulings { Rulings }
 import ./slots { Case, Slot }
 
 pub const rare_note = "† correct, but rare"
@@ -37,4 +39,48 @@ pub fn case_table(table: Table) -> Text {
   var text = "{table.noun.word} ({table.noun.english})\n{unicode.format_table(rows, [])}"
   if table.has_rare_form() { text.add("{rare_note}\n") }
   text
+}
+
+fn dispute_rows(word: Str, cell: Cell, rulings: Rulings) -> List<List<Text>> {
+  cell.disputed().map(form => [
+    "{word} {cell.slot.name()}",
+    form,
+    if cell.rules_give(form) { "only the rules" } else { "only the old module" },
+    match rulings.verdict(word, cell.slot, form) {
+      some(verdict) => "ruled {verdict.name}"
+      none => "awaits a ruling"
+    },
+  ])
+}
+
+// Lists every disputed form, and then the totals.
+pub fn comparison_report(all: [Compared], rulings: Rulings) -> Text {
+  var rows = List<List<Text>>(), slots = 0, agreed = 0, waiting = 0
+  for compared in all {
+    word = compared.paradigm.noun.word
+    for cell in compared.cells {
+      rows.append(dispute_rows(word, cell, rulings))
+      slots += 1
+      if cell.disputed().is_empty() { agreed += 1 }
+      if key.unruled(word, cell, rulings).size > 0 { waiting += 1 }
+    }
+  }
+
+  var text = unicode.format_table(rows, [])
+  text.add("Compared {slots} answers for {all.size.with_noun("noun", "nouns")}. ")
+  text.add(
+    "Agreed: {agreed}. Ruled on: {slots - agreed - waiting}. Awaiting a ruling: {waiting}.\n"
+  )
+  text
+}
+
+// Says where one slot stands after a ruling.
+pub fn ruling_result(word: Str, cell: Cell, rulings: Rulings) -> Text {
+  status = match key.settle(word, cell, rulings) {
+    :settled(answer) => "the key has {answer.text()}"
+    :awaits_ruling => "still awaits a ruling on {key.unruled(word, cell, rulings).join(", ")}"
+    :all_ruled_wrong => "every form is ruled wrong, so it stays out of the key"
+  }
+
+  "{word} {cell.slot.name()}: {status}\n"
 }
