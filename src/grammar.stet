@@ -1,13 +1,15 @@
 // Builds the transducers for finnish.rules, and inflects nouns with them.
 import ./notation
-import ./nouns { Noun }
+import ./nouns { Gradation, Noun, NounType }
 import ./slots { Slot }
 import ./transducer { Symbol, Transducer }
 
 const source: Str = embed "finnish.rules"
 
-// Its transducer is the composition of its rules.
-data Stage { name: Text, transducer: Transducer }
+data Rule { description: Text, transducer: Transducer }
+
+// Its transducer is the composition of its rules. They're kept too, for explanations.
+data Stage { name: Text, rules: List<Rule>, transducer: Transducer }
 
 data Grammar { alphabet: List<Text>, stages: List<Stage> }
 
@@ -25,9 +27,13 @@ fn compile(text: Str) -> Grammar {
   size = parsed.alphabet.size
   var stages = List<Stage>()
   for stage in parsed.stages {
-    rules =
-      stage.rules.map(rule => compose_all(size, rule.rewrites.map(each => each.compile(size))))
-    stages.push(Stage { name: stage.name, transducer: compose_all(size, rules) })
+    rules = stage.rules.map(rule => Rule {
+      description: rule.description,
+      transducer: compose_all(size, rule.rewrites.map(each => each.compile(size))),
+    })
+
+    composed = compose_all(size, rules.map(rule => rule.transducer))
+    stages.push(Stage { name: stage.name, rules, transducer: composed })
   }
 
   Grammar { alphabet: parsed.alphabet, stages }
@@ -72,4 +78,52 @@ pub fn Paradigm.of(take noun: Noun) -> Paradigm {
 pub fn Paradigm.forms(self, slot: Slot) -> List<Form> {
   forms = @transducer.apply(input_for(@noun, slot)).map(output => form_of(output))
   forms.sorted_by(form => form.is_rare)
+}
+
+// What a word looks like after one rule has changed it.
+pub data Change { result: Text, stage: Text, reason: Text }
+pub data Derivation { start: Text, changes: List<Change> }
+
+// Writes a half-made word for a reader, as in kauppa+singular+genitive or kauppa+n.
+fn show(symbols: [Symbol]) -> Text {
+  var text = ""
+  for each in symbols {
+    name = finnish.alphabet[each]
+    if not name.starts_with("<") {
+      if name != "#" { text.add(name) }
+    } else if NounType.all.any(kind => name == "<{kind.model}>") {
+      text.add("+")
+    } else if not Gradation.all.any(gradation => name == "<{gradation.letter}>") {
+      text = "{text.trim_suffix("+")}+{name.trim_prefix("<").trim_suffix(">")}"
+    }
+  }
+
+  text.trim_suffix("+")
+}
+
+// A word on its way through the rules.
+data Draft { symbols: List<Symbol>, changes: List<Change> }
+
+fn Draft.after(self, stage: Stage, rule: Rule) -> List<Draft> {
+  rule.transducer.apply(@symbols).map(symbols => {
+    var changes = copy @changes
+    if symbols != @symbols and show(symbols) != show(@symbols) {
+      changes.push(Change { result: show(symbols), stage: stage.name, reason: rule.description })
+    }
+
+    Draft { symbols, changes }
+  })
+}
+
+// Applies the rules one at a time, and returns the changes that lead to this form. Returns none if
+// the rules don't give it in this slot.
+pub fn derive(noun: Noun, slot: Slot, form: Str) -> Derivation? {
+  input = input_for(noun, slot)
+  var drafts: List<Draft> = [Draft { symbols: input, changes: [] }]
+  for stage in finnish.stages {
+    for rule in stage.rules { drafts = drafts.flat_map(draft => draft.after(stage, rule)) }
+  }
+
+  finished = try drafts.first_where(draft => form_of(draft.symbols).text == form)
+  Derivation { start: show(input), changes: finished.changes }
 }

@@ -112,3 +112,34 @@ test "every slot of every noun has forms, in plain letters and with no repeats" 
     }
   }
 }
+
+fn steps(word: Str, case: Case, number: Number, form: Str) -> Text? {
+  derivation = try derive(Noun.find(word), Slot { case, number }, form)
+  derivation.changes.map(change => change.result).join(" ")
+}
+
+test "a derivation has each change in turn" {
+  expect steps("kauppa", :genitive, :singular, "kaupan") == "kauppa+n kaupa+n kaupan"
+  expect steps("kauppa", :inessive, :plural, "kaupoissa")
+    == "kauppa+I+inessive kauppa+IssA kaupa+IssA kaupo+IssA kaupo+issA kaupo+issa kaupoissa"
+  expect steps("käsi", :nominative, :singular, "käsi") == "käte käti käsi"
+  expect steps("kauppa", :genitive, :singular, "kauppan") is none
+}
+
+test "a derivation follows the variant that was asked for" {
+  expect steps("ruoka", :genitive, :singular, "ruoan") == "ruoka+n ruo°a+n ruo°an ruoan"
+  expect steps("ruoka", :genitive, :singular, "ruuan") == "ruoka+n ruo°a+n ruu°a+n ruu°an ruuan"
+}
+
+test "the rules in turn reach every form that their composition gives" {
+  set_time_limit(120s)
+  for word in OldModule.headwords() {
+    paradigm = Paradigm.of(Noun.find(word))
+    for slot in Slot.all() {
+      for form in paradigm.forms(slot) {
+        last = derive(paradigm.noun, slot, form.text)?.changes.last()?.result
+        expect last == marked(form)
+      }
+    }
+  }
+}

@@ -2,6 +2,7 @@ import cli
 import io
 import system
 import ./comparison { Compared }
+import ./grammar
 import ./key { Table }
 import ./nouns
 import ./old_module { OldModule }
@@ -18,6 +19,7 @@ data Options {
 type Command =
   | list  // list the nouns in the dictionary
   | table(nouns: Words)  // print each noun's case table
+  | explain(noun: Text, form: Text)  // show each change that makes a form
   | compare  // check every form of every noun against the old module
   | rule(noun: Text, case: Case, number: Number, Verdicts)  // rule on disputed forms
 
@@ -103,6 +105,25 @@ fn find_one(typed: Str) -> Compared {
   }
 }
 
+// A form that fills several slots is explained for each.
+fn explain(typed: Str, form: Str, ruled: Rulings) -> u8 {
+  compared = find_one(typed)
+  noun = compared.paradigm.noun
+  var explanations = List<Text>()
+  for cell in compared.cells.filter(each => each.rules_give(form)) {
+    steps =
+      grammar.derive(noun, cell.slot, form) else panic("the rules give what their composition does")
+    explanations.push(reports.explanation(noun, cell, form, steps, ruled))
+  }
+
+  if explanations.is_empty() {
+    fail Stop { code: needs_attention, message: "the rules don't make {form} from {noun.word}" }
+  }
+
+  print(explanations.join("\n"))
+  0
+}
+
 // Saves all of the verdicts, or none of them.
 fn rule(noun: Str, slot: Slot, verdicts: Verdicts, file: Path) -> u8 {
   compared = find_one(noun)
@@ -148,6 +169,7 @@ fn run(options: Options) -> u8 {
   match options.command {
     :list => list()
     :table(words) => print_tables(words, load_rulings(rulings_file))
+    :explain(noun, form) => explain(noun, nouns.normalize(form), load_rulings(rulings_file))
     :compare => compare(load_rulings(rulings_file))
     :rule(noun, case, number, verdicts) => rule(noun, Slot { case, number }, verdicts, rulings_file)
   }

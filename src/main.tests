@@ -143,3 +143,30 @@ test "whatever fails, the rulings are the old ones or the new ones" with scenari
     check_all_or_nothing(rule_on_meri, reads: ["table meri veri"])
   })
 }
+
+const shop_explained = """
+  kauppa → kaupan (genitive singular)
+    kauppa+singular+genitive  dictionary           The stem is kauppa: type 9, like kala, with gradation B.
+    kauppa+n                  endings              The genitive singular ends in -n.
+    kaupa+n                   consonant gradation  The syllable is closed, so pp weakens to p.
+    kaupan                    spelling             The ending joins the stem.
+
+  """
+
+test "the teacher asks how kauppa becomes kaupan" with scenarios {
+  with_tool(() => {
+    expect run_command("explain kauppa kaupan") == CommandResult { stdout: shop_explained }
+    expect run_command("explain kauppa kauppan")
+      == CommandResult { exit_code: 1, stderr: "nouns: the rules don't make kauppan from kauppa\n" }
+    expect run_command("explain kaappi kaapin")
+      == CommandResult { exit_code: 1, stderr: "nouns: kaappi: unknown noun\n" }
+  })
+}
+
+test "an explanation says when its form isn't in the key" with scenarios {
+  with_tool(() => {
+    expect run_command("explain meri merta").stdout.ends_with("which awaits your ruling.\n")
+    _ = run_command("rule meri partitive singular --wrong merta")
+    expect run_command("explain meri merta").stdout.ends_with("so it isn't in the key.\n")
+  })
+}

@@ -1,6 +1,7 @@
 // What the commands print.
 import unicode
 import ./comparison { Cell, Compared }
+import ./grammar { Derivation }
 import ./key { Outcome, Table }
 import ./nouns { Noun }
 import ./rulings { Rulings }
@@ -83,4 +84,22 @@ pub fn ruling_result(word: Str, cell: Cell, rulings: Rulings) -> Text {
   }
 
   "{word} {cell.slot.name()}: {status}\n"
+}
+
+pub fn explanation(noun: Noun, cell: Cell, form: Str, steps: Derivation, rulings: Rulings) -> Text {
+  var rows: List<List<Text>> = [
+    ["  {steps.start}", "dictionary", "The stem is {noun.stem}: {describe(noun)}."],
+  ]
+  for change in steps.changes {
+    rows.push(["  {change.result}", change.stage, change.reason])
+  }
+
+  var text = "{noun.word} → {form} ({cell.slot.name()})\n{unicode.format_table(rows, [])}"
+  if rulings.verdict(noun.word, cell.slot, form) == :wrong {
+    text.add("You ruled this form wrong, so it isn't in the key.\n")
+  } else if key.settle(noun.word, cell, rulings) is :awaits_ruling {
+    text.add("The old module disagrees on the {cell.slot.name()}, which awaits your ruling.\n")
+  }
+
+  text
 }
