@@ -2,12 +2,14 @@ import cli
 import io
 import system
 import ./comparison { Compared }
+import ./exercises
 import ./grammar
 import ./key { Table }
 import ./nouns
 import ./old_module { OldModule }
 import ./reports
 import ./rulings { Ruling, Rulings }
+import ./sheets
 import ./slots { Case, Number, Slot }
 
 // Makes Finnish noun tables and practice sheets.
@@ -19,9 +21,21 @@ data Options {
 type Command =
   | list  // list the nouns in the dictionary
   | table(nouns: Words)  // print each noun's case table
+  | sheets(nouns: Words, Worksheet)  // write case tables, exercises and an answer key
   | explain(noun: Text, form: Text)  // show each change that makes a form
   | compare  // check every form of every noun against the old module
   | rule(noun: Text, case: Case, number: Number, Verdicts)  // rule on disputed forms
+
+data Worksheet {
+  out: cli.File?,         // the folder to write in (default: sheets)
+  cases: List<Case>,      // ask only for this case
+  per_noun: PerNoun = 4,  // exercises for each noun
+  seed: Int = 1,          // another number gives other exercises
+}
+
+type PerNoun = Size where it >= 1
+
+Worksheet is cli.Cli { out as "--out FOLDER", cases as "--case" }
 
 data Verdicts {
   right: List<Text>,  // a form that's correct
@@ -88,6 +102,27 @@ fn list() -> u8 {
 fn print_tables(words: [Text], ruled: Rulings) -> u8 {
   found = find_typed(words)
   print(found.nouns.map(each => reports.case_table(Table.of(each, ruled))).join("\n"))
+  found.exit_code()
+}
+
+fn write_sheets(words: [Text], sheet: Worksheet, ruled: Rulings) -> u8 {
+  found = find_typed(words)
+  if found.nouns.is_empty() {
+    fail Stop { code: needs_attention, message: "no sheets were written" }
+  }
+
+  tables = found.nouns.map(each => Table.of(each, ruled))
+  cases = if sheet.cases.is_empty() { Case.all[..] } else { sheet.cases[..] }
+  chosen = exercises.choose(tables, cases, sheet.per_noun, sheet.seed)
+  folder: Path = if sheet.out is some(out) { out.path() } else { "sheets" }
+  sheets.save(folder, tables, chosen) catch e {
+    fail Stop { code: cannot_run, message: "can't write the sheets: {e}" }
+  }
+
+  for line in sheets.held_back(tables) { print("Left out: {line}\n") }
+  counts =
+    "{tables.size.with_noun("noun", "nouns")}, {chosen.size.with_noun("exercise", "exercises")}"
+  print("Wrote tables.html, exercises.html and key.html: {counts}.\n")
   found.exit_code()
 }
 
@@ -169,6 +204,7 @@ fn run(options: Options) -> u8 {
   match options.command {
     :list => list()
     :table(words) => print_tables(words, load_rulings(rulings_file))
+    :sheets(words, sheet) => write_sheets(words, sheet, load_rulings(rulings_file))
     :explain(noun, form) => explain(noun, nouns.normalize(form), load_rulings(rulings_file))
     :compare => compare(load_rulings(rulings_file))
     :rule(noun, case, number, verdicts) => rule(noun, Slot { case, number }, verdicts, rulings_file)

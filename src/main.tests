@@ -170,3 +170,56 @@ test "an explanation says when its form isn't in the key" with scenarios {
     expect run_command("explain meri merta").stdout.ends_with("so it isn't in the key.\n")
   })
 }
+
+fn page(path: Str) -> Text { read_file(path) else panic("the page was written") }
+
+test "this week's nouns become tables, exercises and a key" with scenarios {
+  with_tool(() => {
+    expect run_command("sheets kauppa käsi") == CommandResult {
+      stdout: "Wrote tables.html, exercises.html and key.html: 2 nouns, 8 exercises.\n",
+    }
+
+    expect page("sheets/tables.html").contains("kädessä")
+    expect page("sheets/exercises.html").count("<li>") == 8
+    expect page("sheets/key.html").count("<li>") == 8
+  })
+}
+
+test "the key has every correct form" with scenarios {
+  with_tool(() => {
+    expect run_command("sheets paperi --case genitive --out week2").exit_code == 0
+    expect page("week2/key.html")
+      .contains("Tässä on <b>paperien / papereiden / papereitten</b> kuva.")
+  })
+}
+
+test "a disputed form enters the key only after a ruling" with scenarios {
+  with_tool(() => {
+    expect run_command("sheets meri --case partitive").stdout
+      .starts_with("Left out: meri partitive singular (awaits a ruling)\n")
+    expect not page("sheets/key.html").contains("mert")
+
+    _ = run_command(rule_on_meri)
+    expect run_command("sheets meri --case partitive").stdout.starts_with("Wrote")
+    expect page("sheets/key.html").contains("<b>merta</b>")
+  })
+}
+
+test "an unknown noun gets no sheet" with scenarios {
+  with_tool(() => {
+    expect run_command("sheets kaappi") == CommandResult {
+      exit_code: 1,
+      stderr: "nouns: kaappi: unknown noun\nnouns: no sheets were written\n",
+    }
+
+    expect read_file("sheets/key.html") is none
+
+    result = run_command("sheets kaappi talo")
+    expect result.exit_code == 1 and result.stderr == "nouns: kaappi: unknown noun\n"
+    expect page("sheets/tables.html").count("<section>") == 1
+  })
+}
+
+test "two sheets written at once aren't mixed" with scenarios {
+  with_tool(() => check_concurrent("sheets kauppa", "sheets talo"))
+}
