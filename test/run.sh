@@ -1,0 +1,51 @@
+#!/bin/sh
+# Runs a teacher's week through the built program, $PROGRAM, with the whole dictionary.
+set -eu
+
+# Runs the program, saves what it prints in the files out and err, and checks its exit code.
+expect_exit() {
+  expected=$1
+  shift
+  code=0
+  "$PROGRAM" "$@" > out 2> err || code=$?
+  [ "$code" = "$expected" ] || { echo "$*: exit code $code, not $expected: $(cat err)"; exit 1; }
+}
+
+expect_text() {
+  grep -qF -- "$2" "$1" || { echo "expected '$2' in $1"; exit 1; }
+}
+
+expect_count() {
+  count=$(grep -cF -- "$2" "$1" || true)
+  [ "$count" = "$3" ] || { echo "expected $3 lines with '$2' in $1, not $count"; exit 1; }
+}
+
+expect_exit 0 list
+nouns=$(cut -d ' ' -f 1 out)
+total=$(wc -l < out)
+
+expect_exit 1 compare
+expect_text out "Compared $((total * 22)) answers for $((total)) nouns."
+expect_text out 'Awaiting a ruling: 10.'
+
+# Every slot is asked, apart from the basic forms and the ten that are disputed.
+expect_exit 0 sheets $nouns --per-noun 99
+expect_count sheets/tables.html '<section>' $((total))
+expect_count sheets/exercises.html '<li>' $((total * 21 - 10))
+expect_count sheets/key.html '<b>' $((total * 21 - 10))
+expect_count sheets/key.html "issä</b> on parasta?</span> <span class=\"hint\">reikä" 0
+
+expect_exit 0 rule reikä inessive plural --right "rei'issä" --wrong reiissä
+expect_exit 0 sheets $nouns --per-noun 99
+expect_count sheets/key.html '<b>' $((total * 21 - 9))
+expect_count sheets/key.html "issä</b> on parasta?</span> <span class=\"hint\">reikä" 1
+expect_count sheets/key.html reiissä 0
+
+expect_exit 0 explain kauppa kaupan
+expect_text out 'pp weakens to p'
+
+expect_exit 1 table kaupunki
+expect_text err 'kaupunki: unknown noun'
+
+expect_exit 2 sheets kauppa --out rulings.json
+expect_text err "can't write the sheets"
