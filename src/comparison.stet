@@ -57,11 +57,16 @@ fn compare_slot(paradigm: Paradigm, slot: Slot) -> Cell {
   claim if succeeds { result.slot == slot }
 
   is_plural = slot.number is :plural
-  by_old_module = OldModule.inflect(paradigm.noun.word, slot.case.name, is_plural) catch e {
+  given = OldModule.inflect(paradigm.noun.word, slot.case.name, is_plural) catch e {
     fail Refusal.faulty("it can't be inflected in the {slot.name()}: {e.message}")
   }
 
-  Cell { slot, by_rules: paradigm.forms(slot), by_old_module }
+  // The forms are spelled as a typed one would be, or the teacher could never rule on them.
+  Cell {
+    slot,
+    by_rules: paradigm.forms(slot),
+    by_old_module: given.map(form => nouns.normalize(form)),
+  }
 }
 
 pub fn Compared.cell(self, slot: Slot) -> read Cell {

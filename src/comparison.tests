@@ -60,3 +60,8 @@ test "a noun that the old module can't inflect is refused"
     "it can't be inflected in the nominative singular: no such case"
   )
 }
+
+test "the old module's forms are spelled as the teacher would type them" {
+  OldModule.inflect.answer_next(["meri", "Ma\u{308}ri"])
+  expect Compared.of("meri").cells[0].disputed() == ["märi"]
+}
