@@ -47,11 +47,14 @@ fn candidates(table: Table, cases: [Case]) -> List<Exercise> {
   found
 }
 
+pub type PerNoun = Int where it >= 1
+
 // Picks `per_noun` different exercises for each noun, or all that it has, and shuffles them.
-pub fn choose(tables: [Table], cases: [Case], per_noun: Size, seed: Int) -> List<Exercise> {
+pub fn choose(tables: [Table], cases: [Case], per_noun: PerNoun, seed: Int) -> List<Exercise> {
   var rng = random.new(seed), chosen = List<Exercise>()
   for table in tables {
-    chosen.append(rng.sample(candidates(table, cases), per_noun))
+    possible = candidates(table, cases)
+    chosen.append(rng.sample(possible, min(per_noun, possible.size)))
   }
 
   rng.shuffle(edit chosen)

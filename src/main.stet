@@ -2,7 +2,7 @@ import cli
 import io
 import system
 import ./comparison { Compared }
-import ./exercises
+import ./exercises { PerNoun }
 import ./grammar
 import ./key { Table }
 import ./nouns
@@ -32,8 +32,6 @@ data Worksheet {
   per_noun: PerNoun = 4,  // exercises for each noun
   seed: Int = 1,          // another number gives other exercises
 }
-
-type PerNoun = Size where it >= 1
 
 Worksheet is cli.Cli { out as "--out FOLDER", cases as "--case" }
 
