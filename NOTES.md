@@ -15,3 +15,18 @@
 5. Every exercise has its answer in the key.
 6. The comparison covers every form of every noun.
 7. An explanation shows the changes that really made the form.
+
+## Other rules
+- Typed words are matched without regard to capitals, and a noun that's named twice is used once.
+  Only a headword is known: an inflected form or a compound of known nouns is unknown.
+- If some nouns are unknown or faulty, the sheets are still written for the others. If none can be
+  used, the folder is left as it was.
+- New sheets replace the ones in the folder. The same nouns, options and rulings give the same sheets.
+- The nominative singular is never asked, since it's the hint. A noun that has fewer possible
+  exercises than `--per-noun` gets all that it has.
+- Only a disputed form, or one that already has a ruling, can be ruled on. If a command has one form
+  that can't, none of its rulings is saved.
+- A form that was ruled wrong stays out even if both sides later give it.
+- A missing rulings file means no rulings. A damaged one stops the run, and isn't overwritten.
+- Rare forms are listed last. The order of the others means nothing.
+- `explain` shows only forms that the rules make, and says if the form is held back or ruled wrong.
