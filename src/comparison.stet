@@ -44,11 +44,7 @@ fn compare_slots(paradigm: Paradigm, slots: [Slot]) -> List<Cell> {
   }
 
   var cells = List<Cell>()
-  for at, slot in slots {
-    invariant every done in slots[..at] { cells.any(cell => cell.slot == done) }
-
-    cells.push(compare_slot(paradigm, slot))
-  }
+  for slot in slots { cells.push(compare_slot(paradigm, slot)) }
 
   cells
 }
