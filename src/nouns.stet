@@ -74,13 +74,31 @@ pub fn normalize(typed: Str) -> Text {
   unicode.nfc(unicode.lower(unicode.trim(typed))).replace("’", "'")
 }
 
-pub fn Noun.find(word: Str) -> Noun {
-  // A noun is never guessed at: it's the word that was asked for, with the dictionary's own stem.
-  claim if succeeds {
-    result.word == word
-      and OldModule.lookup.calls.size == 1
-      and OldModule.lookup(word: word) returned some(Entry { stem: result.stem, .. })
+// The noun has the entry's stem, type, gradation and meaning.
+pub spec fn Noun.is_from(self, entry: Entry) -> Bool {
+  @stem == entry.stem
+    and @kind.kotus == entry.kotus_type
+    and @english == entry.english
+    and match @alternation {
+      some(alternation) => alternation.gradation.letter == entry.gradation
+      none => entry.gradation == ""
+    }
+}
+
+// The old module was asked for the noun's word, and the noun is from the entry that it gave.
+pub spec fn Noun.was_looked_up(self) -> Bool {
+  any OldModule.lookup(word) returned found {
+    word == @word and found is some(entry) and @is_from(entry)
   }
+}
+
+pub fn Noun.find(word: Str) -> Noun {
+  // A noun is never guessed at: it's the word that was asked for, as the dictionary has it.
+  claim if succeeds { result.word == word and result.was_looked_up() }
+  claim OldModule.lookup.calls.size == 1
+
+  // A word is called unknown exactly when the dictionary lacks it.
+  claim (fails :unknown) == (OldModule.lookup(word: word) returned none)
 
   found = OldModule.lookup(word) catch e { fail Refusal.faulty(e.message) }
   entry = found else fail Refusal.unknown
@@ -88,7 +106,7 @@ pub fn Noun.find(word: Str) -> Noun {
 }
 
 fn validate(word: Str, entry: Entry) -> Noun {
-  claim if succeeds { result.word == word and result.stem == entry.stem }
+  claim if succeeds { result.word == word and result.is_from(entry) }
 
   kind = NounType.all.first_where(each => each.kotus == entry.kotus_type)
     else fail Refusal.faulty("the rules don't cover type {entry.kotus_type}")
@@ -107,6 +125,15 @@ fn validate(word: Str, entry: Entry) -> Noun {
 }
 
 fn find_alternation(entry: Entry, kind: NounType) -> Alternation? {
+  // The place that's marked has the gradation's strong consonants, and then just the type's tail.
+  claim if succeeds and result is some(found) {
+    marked = entry.stem.char_list()[found.at..]
+    consonants = found.gradation.strong.char_list()
+    consonants.is_prefix_of(marked)
+      and kind.tail is some(rest)
+      and marked.size == consonants.size + rest
+  }
+
   if entry.gradation.is_empty() { return none }
   gradation = Gradation.all.first_where(each => each.letter == entry.gradation)
     else fail Refusal.faulty("there's no gradation {entry.gradation}")
