@@ -21,10 +21,32 @@ pub fn Cell.disputed(self) -> List<Text> {
 
 // A noun with all its forms from both sides.
 pub type Compared { pub readonly paradigm: Paradigm, pub readonly cells: List<Cell> }
+  // Each slot has exactly one cell.
   claim every slot: Slot { @cells.any(cell => cell.slot == slot) }
+  claim @cells.all_distinct(cell => cell.slot)
+
+  // The rules' side of a cell is all that the noun's transducer gives for that slot.
+  claim every cell in @cells { cell.by_rules == @paradigm.forms(cell.slot) }
+
+// The old module was asked for this slot of the word, and its side of the cell is its whole answer.
+pub spec fn Cell.has_old_forms_of(self, word: Str) -> Bool {
+  any OldModule.inflect(asked, case, is_plural) returned given {
+    asked == word
+      and case == @slot.case.name
+      and is_plural == (@slot.number == :plural)
+      and @by_old_module == given.map(form => nouns.normalize(form))
+  }
+}
 
 pub fn Compared.of(word: Str) -> Compared {
-  claim if succeeds { result.paradigm.noun.word == word }
+  claim if succeeds {
+    result.paradigm.noun.word == word and result.paradigm.noun.was_looked_up()
+  }
+
+  // No dispute is hidden by losing one of the old module's forms, or by adding one to them.
+  claim if succeeds {
+    every cell in result.cells { cell.has_old_forms_of(word) }
+  }
 
   paradigm = Paradigm.of(Noun.find(word))
 
@@ -40,7 +62,9 @@ pub fn Compared.of(word: Str) -> Compared {
 
 fn compare_slots(paradigm: Paradigm, slots: [Slot]) -> List<Cell> {
   claim if succeeds {
-    every slot in slots { result.any(cell => cell.slot == slot) }
+    result.map(cell => cell.slot) == slots and every cell in result {
+      cell.by_rules == paradigm.forms(cell.slot) and cell.has_old_forms_of(paradigm.noun.word)
+    }
   }
 
   var cells = List<Cell>()
@@ -50,7 +74,11 @@ fn compare_slots(paradigm: Paradigm, slots: [Slot]) -> List<Cell> {
 }
 
 fn compare_slot(paradigm: Paradigm, slot: Slot) -> Cell {
-  claim if succeeds { result.slot == slot }
+  claim if succeeds {
+    result.slot == slot
+      and result.by_rules == paradigm.forms(slot)
+      and result.has_old_forms_of(paradigm.noun.word)
+  }
 
   is_plural = slot.number is :plural
   given = OldModule.inflect(paradigm.noun.word, slot.case.name, is_plural) catch e {

@@ -65,3 +65,18 @@ test "the old module's forms are spelled as the teacher would type them" {
   OldModule.inflect.answer_next(["meri", "Ma\u{308}ri"])
   expect Compared.of("meri").cells[0].disputed() == ["märi"]
 }
+
+// The claims call `normalize` as the code does, so they wouldn't notice if it merged two forms.
+test "every form of the real old module reaches its cell unchanged" {
+  for word in OldModule.headwords() {
+    for cell in Compared.of(word).cells {
+      expect cell.by_old_module
+        == OldModule.inflect(word, cell.slot.case.name, cell.slot.number is :plural)
+    }
+  }
+}
+
+test "an empty answer from the old module is a dispute" {
+  OldModule.inflect.answer_next([])
+  expect Compared.of("talo").cells[0].disputed() == ["talo"]
+}

@@ -24,6 +24,7 @@ pub fn Slot.name(self) -> Text { "{@case.name} {@number.name}" }
 // Every slot, in the order of a table's rows.
 pub fn Slot.all() -> List<Slot> {
   claim every slot: Slot { result.has(slot) }
+  claim result.all_distinct(slot => slot)
 
   Case.all.flat_map(case => [Slot { case, number: :singular }, Slot { case, number: :plural }])
 }
