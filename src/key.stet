@@ -83,9 +83,19 @@ pub fn Answer.text(self) -> Text {
 }
 
 // A noun's table, with the teacher's rulings applied.
-pub data Table { noun: Noun, outcomes: Map<Slot, Outcome> }
+pub type Table { pub readonly noun: Noun, pub readonly outcomes: Map<Slot, Outcome> }
+  claim every slot: Slot { @outcomes.has(slot) }
+
+// It's this noun's table, and each slot has what `settle` gives for its cell under these rulings.
+pub spec fn Table.is_from(self, compared: Compared, rulings: Rulings) -> Bool {
+  @noun == compared.paradigm.noun and every cell in compared.cells {
+    @outcomes.get(cell.slot) == settle(@noun.word, cell, rulings)
+  }
+}
 
 pub fn Table.of(compared: Compared, rulings: Rulings) -> Table {
+  claim result.is_from(compared, rulings)
+
   noun = compared.paradigm.noun
   Table {
     noun,
@@ -94,6 +104,8 @@ pub fn Table.of(compared: Compared, rulings: Rulings) -> Table {
 }
 
 pub fn Table.outcome(self, slot: Slot) -> read Outcome {
+  claim @outcomes.get(slot) == result
+
   @outcomes.get(slot) else panic("every slot has a cell")
 }
 
