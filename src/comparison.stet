@@ -26,6 +26,7 @@ pub type Compared { pub readonly paradigm: Paradigm, pub readonly cells: List<Ce
   claim @cells.all_distinct(cell => cell.slot)
 
   // The rules' side of a cell is all that the noun's transducer gives for that slot.
+  claim @paradigm == Paradigm.of(@paradigm.noun)
   claim every cell in @cells { cell.by_rules == @paradigm.forms(cell.slot) }
 
 // The old module was asked for this slot of the word, and its side of the cell is its whole answer.

@@ -1,7 +1,9 @@
 // Chooses the fill-in exercises.
 import random
+import ./comparison { Compared }
 import ./key { Answer, Table }
 import ./nouns { Noun }
+import ./rulings { Rulings }
 import ./slots { Case, Number, Slot }
 
 // An exercise carries its answer, so a slot that isn't in the key can't be asked.
@@ -140,4 +142,13 @@ fn draw(table: Table, cases: [Case], per_noun: PerNoun, edit rng: random.Rng) ->
 
   possible = candidates(table, cases)
   rng.sample(possible, min(per_noun, possible.size))
+}
+
+pub proof fn drawn_answers_are_fair(exercise: Exercise, compared: Compared, rulings: Rulings) {
+  require exercise.is_from(Table.of(compared, rulings))
+  claim exercise.noun == compared.paradigm.noun
+  claim any cell in compared.cells {
+    cell.slot == exercise.slot
+      and exercise.answer.is_fair(exercise.noun, exercise.slot, cell.by_old_module, rulings)
+  }
 }

@@ -1,6 +1,6 @@
 // Decides what goes in the answer key.
 import ./comparison { Cell, Compared }
-import ./grammar { Form }
+import ./grammar { Form, Paradigm }
 import ./nouns { Noun }
 import ./rulings { Rulings }
 import ./slots { Slot }
@@ -63,6 +63,24 @@ pub fn settle(word: Str, cell: Cell, rulings: Rulings) -> Outcome {
   if forms.is_empty() { :all_ruled_wrong } else { :settled(Answer { forms }) }
 }
 
+// Each form that only one side gives has a ruling. The answer has just the forms that either side
+// gives, less those that were ruled wrong.
+pub spec fn Answer.is_fair(
+  self,
+  noun: Noun,
+  slot: Slot,
+  old_forms: [Text],
+  rulings: Rulings,
+) -> Bool {
+  opaque
+  every text: Text {
+    by_rules = Paradigm.of(noun).forms(slot).any(form => form.text == text)
+    verdict = rulings.verdict(noun.word, slot, text)
+    (by_rules == old_forms.has(text) or verdict is not none)
+      and @has(text) == ((by_rules or old_forms.has(text)) and verdict != :wrong)
+  }
+}
+
 // Returns the forms that either side gives.
 fn offered(cell: Cell) -> List<Form> {
   claim every text: Text {
@@ -95,6 +113,11 @@ pub spec fn Table.is_from(self, compared: Compared, rulings: Rulings) -> Bool {
 
 pub fn Table.of(compared: Compared, rulings: Rulings) -> Table {
   claim result.is_from(compared, rulings)
+  claim every cell in compared.cells {
+    if result.outcomes.get(cell.slot) is some(:settled(answer)) {
+      answer.is_fair(result.noun, cell.slot, cell.by_old_module, rulings)
+    }
+  }
 
   noun = compared.paradigm.noun
   Table {

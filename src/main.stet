@@ -2,7 +2,7 @@ import cli
 import io
 import system
 import ./comparison { Compared }
-import ./exercises { PerNoun }
+import ./exercises { Exercise, PerNoun }
 import ./grammar
 import ./key { Table }
 import ./nouns
@@ -11,6 +11,45 @@ import ./reports
 import ./rulings { Ruling, Rulings }
 import ./sheets
 import ./slots { Case, Number, Slot }
+
+// The table comes from comparing its noun, under the rulings that were last read from the file.
+spec fn is_current(table: Table) -> Bool {
+  last rulings.load returned ruled
+    and any Compared.of returned compared { table.is_from(compared, ruled) }
+}
+
+// Each table that's printed or saved has what `settle` gives under the teacher's rulings, and each
+// exercise has its answer from one of those tables.
+claim before reports.case_table(table) { is_current(table) }
+
+claim before sheets.save(_, tables, chosen) {
+  (every table in tables { is_current(table) }) and every exercise in chosen {
+    any table in tables { exercise.is_from(table) }
+  }
+}
+
+// No student is marked by a doubtful or partial answer. This goes back to what the Python returned,
+// and doesn't rely on cells, tables or `settle`.
+claim before sheets.save(_, _, chosen) {
+  last rulings.load returned ruled and every exercise in chosen { is_fair(exercise, ruled) }
+}
+
+spec fn is_fair(exercise: Exercise, ruled: Rulings) -> Bool {
+  any OldModule.inflect(word, case, is_plural) returned given {
+    word == exercise.noun.word
+      and case == exercise.slot.case.name
+      and is_plural == (exercise.slot.number == :plural)
+      and exercise.answer.is_fair(
+        exercise.noun,
+        exercise.slot,
+        given.map(form => nouns.normalize(form)),
+        ruled,
+      )
+  }
+}
+
+// Nothing else writes a file.
+claim never uses files except [files.read, rulings.save, sheets.save]
 
 // Makes Finnish noun tables and practice sheets.
 data Options {
@@ -71,6 +110,14 @@ data Found { nouns: List<Compared>, is_complete: Bool }
 
 // Looks up each word once. Those that can't be used are reported and left out.
 fn find_all(words: [Text]) -> Found {
+  claim every each in result.nouns {
+    any Compared.of returned compared { identical(compared, each) }
+  }
+
+  claim every each in result.nouns {
+    every cell in each.cells { cell.has_old_forms_of(each.paradigm.noun.word) }
+  }
+
   var found = Found { nouns: [], is_complete: true }
   for word in Set.of(words) {
     compared = Compared.of(word) catch refusal {
@@ -104,6 +151,10 @@ fn print_tables(words: [Text], ruled: Rulings) -> u8 {
 }
 
 fn write_sheets(words: [Text], sheet: Worksheet, ruled: Rulings) -> u8 {
+  claim before sheets.save(_, _, saved) {
+    every exercise in saved { is_fair(exercise, ruled) }
+  }
+
   found = find_typed(words)
   if found.nouns.is_empty() {
     fail Stop { code: needs_attention, message: "no sheets were written" }
@@ -112,6 +163,15 @@ fn write_sheets(words: [Text], sheet: Worksheet, ruled: Rulings) -> u8 {
   tables = found.nouns.map(each => Table.of(each, ruled))
   cases = if sheet.cases.is_empty() { Case.all[..] } else { sheet.cases[..] }
   chosen = exercises.choose(tables, cases, sheet.per_noun, sheet.seed)
+  prove every exercise in chosen { is_fair(exercise, ruled) } by {
+    prove any each in found.nouns { exercise.is_from(Table.of(each, ruled)) }
+    prove every each in found.nouns {
+      if exercise.is_from(Table.of(each, ruled)) { is_fair(exercise, ruled) }
+    } by {
+      exercises.drawn_answers_are_fair(exercise, each, ruled)
+    }
+  }
+
   folder: Path = if sheet.out is some(out) { out.path() } else { "sheets" }
   sheets.save(folder, tables, chosen) catch e {
     fail Stop { code: cannot_run, message: "can't write the sheets: {e}" }
