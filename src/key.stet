@@ -25,6 +25,15 @@ pub fn may_rule_on(word: Str, cell: Cell, form: Str, rulings: Rulings) -> Bool {
   cell.disputed().has(form) or rulings.verdict(word, cell.slot, form) is not none
 }
 
+// A form that only one side gives has no ruling.
+spec fn lacks_ruling(word: Str, cell: Cell, rulings: Rulings) -> Bool {
+  opaque
+  any text: Text {
+    cell.rules_give(text) != cell.by_old_module.has(text)
+      and rulings.verdict(word, cell.slot, text) is none
+  }
+}
+
 pub fn settle(word: Str, cell: Cell, rulings: Rulings) -> Outcome {
   // Nothing doubtful is in the key: both sides give each form, or the teacher ruled it right. And
   // nothing is there that she ruled wrong.
@@ -49,6 +58,7 @@ pub fn settle(word: Str, cell: Cell, rulings: Rulings) -> Outcome {
   // An answer is held back only for a missing ruling, or because no form is left.
   claim (result is :awaits_ruling)
     == cell.disputed().any(text => rulings.verdict(word, cell.slot, text) is none)
+  claim (result is :awaits_ruling) == lacks_ruling(word, cell, rulings)
   claim if result is :all_ruled_wrong {
     every text: Text {
       if cell.rules_give(text) or cell.by_old_module.has(text) {
@@ -111,8 +121,13 @@ pub spec fn Table.is_from(self, compared: Compared, rulings: Rulings) -> Bool {
   }
 }
 
+pub spec fn has_open_dispute(compared: Compared, rulings: Rulings) -> Bool {
+  any cell in compared.cells { lacks_ruling(compared.paradigm.noun.word, cell, rulings) }
+}
+
 pub fn Table.of(compared: Compared, rulings: Rulings) -> Table {
   claim result.is_from(compared, rulings)
+  claim result.awaits_ruling() == has_open_dispute(compared, rulings)
   claim every cell in compared.cells {
     if result.outcomes.get(cell.slot) is some(:settled(answer)) {
       answer.is_fair(result.noun, cell.slot, cell.by_old_module, rulings)
@@ -120,10 +135,13 @@ pub fn Table.of(compared: Compared, rulings: Rulings) -> Table {
   }
 
   noun = compared.paradigm.noun
-  Table {
-    noun,
-    outcomes: Map.of(compared.cells, cell => (cell.slot, settle(noun.word, cell, rulings))),
+  outcomes = Map.of(compared.cells, cell => (cell.slot, settle(noun.word, cell, rulings)))
+  prove every cell in compared.cells { outcomes.get(cell.slot) == settle(noun.word, cell, rulings) }
+  prove every cell in compared.cells {
+    (outcomes.get(cell.slot) is some(:awaits_ruling)) == lacks_ruling(noun.word, cell, rulings)
   }
+
+  Table { noun, outcomes }
 }
 
 pub fn Table.outcome(self, slot: Slot) -> read Outcome {
@@ -139,5 +157,7 @@ pub fn Table.has_rare_form(self) -> Bool {
 }
 
 pub fn Table.awaits_ruling(self) -> Bool {
+  claim result == any slot: Slot { @outcomes.get(slot) is some(:awaits_ruling) }
+
   @outcomes.any((_, outcome) => outcome is :awaits_ruling)
 }

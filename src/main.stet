@@ -110,6 +110,12 @@ data Found { nouns: List<Compared>, is_complete: Bool }
 
 // Looks up each word once. Those that can't be used are reported and left out.
 fn find_all(words: [Text]) -> Found {
+  // No word is dropped silently.
+  claim result.is_complete == (Compared.of never failed)
+  claim every word in words {
+    result.nouns.any(each => each.paradigm.noun.word == word) or Compared.of(word) failed _
+  }
+
   claim every each in result.nouns {
     any Compared.of returned compared { identical(compared, each) }
   }
@@ -185,6 +191,17 @@ fn write_sheets(words: [Text], sheet: Worksheet, ruled: Rulings) -> u8 {
 }
 
 fn compare(ruled: Rulings) -> u8 {
+  // It passes only if every headword was compared, and each disputed form has a ruling.
+  claim if succeeds and result == 0 {
+    any OldModule.headwords returned words {
+      every word in words {
+        any Compared.of returned compared {
+          compared.paradigm.noun.word == word and not key.has_open_dispute(compared, ruled)
+        }
+      }
+    }
+  }
+
   found = find_all(OldModule.headwords())
   print(reports.comparison_report(found.nouns, ruled))
   has_open_dispute = found.nouns.any(each => Table.of(each, ruled).awaits_ruling())
