@@ -14,6 +14,10 @@ pub data Rulings { rulings: List<Ruling> }
 pub Rulings is Json { is_saved = true }
 
 pub fn Rulings.verdict(self, noun: Str, slot: Slot, form: Str) -> Verdict? {
+  // A form has a verdict only if the teacher ruled on just that form.
+  claim (result is none)
+    == @rulings.all(each => each.noun != noun or each.slot != slot or each.form != form)
+
   @rulings.last_where(
     each => each.noun == noun and each.slot == slot and each.form == form
   )?.verdict
@@ -33,20 +37,47 @@ pub fn Rulings.record(edit self, ruling: Ruling) {
 
 // A file that's missing has no rulings. One that's damaged is an error, and is never overwritten.
 fn decode(contents: [u8]?) -> Rulings {
+  claim if succeeds {
+    if contents is some(text) {
+      result == json.decode_saved<Rulings>(text)
+    } else {
+      result.rulings.is_empty()
+    }
+  }
+
   saved = contents else return Rulings { rulings: [] }
   json.decode_saved<Rulings>(saved)
 }
 
 pub fn load(file: Path) -> Rulings {
+  // It gives what the file holds. No failure but a missing file is taken for having no rulings.
+  claim if succeeds {
+    (any io.read(path, _) returned saved {
+      path == file and result == json.decode_saved<Rulings>(saved)
+    }) or (io.read(file) failed io.Error { reason: :missing, .. } and result.rulings.is_empty())
+  }
+
   contents = io.read(file) catch io.Error { reason: :missing, .. } { return decode(none) }
   decode(contents)
 }
 
 // Adds to what the file holds now, even if another run has just changed it.
 pub fn save(file: Path, added: [Ruling]) {
-  io.update(file, contents => {
-    var all = decode(contents)
-    for ruling in added { all.record(ruling) }
-    "{json.pretty(json.encode(all))}\n".into_bytes()
-  })
+  claim never uses files except [io.update]
+
+  io.update(file, contents => extended(contents, added))
+}
+
+fn extended(contents: [u8]?, added: [Ruling]) -> List<u8> {
+  // No ruling is lost: the new file holds the old one's rulings, and then the added ones.
+  // So a file that can't be read is never replaced.
+  claim if succeeds {
+    any saved: Rulings {
+      json.means_as_saved(result, saved) and saved.rulings == decode(contents).rulings + added
+    }
+  }
+
+  var all = decode(contents)
+  for ruling in added { all.record(ruling) }
+  "{json.pretty(json.encode(all))}\n".into_bytes()
 }
