@@ -1,5 +1,7 @@
 // The expected forms were written by hand, and don't come from the rules or the old module.
 import ./old_module { OldModule }
+import ./rewrite { Rewrite }
+import ./rewrite_model { rewritten }
 import ./slots { Case, Number }
 
 fn marked(form: Form) -> Text {
@@ -139,6 +141,98 @@ test "the rules in turn reach every form that their composition gives" {
       for form in paradigm.forms(slot) {
         last = derive(paradigm.noun, slot, form.text)?.changes.last()?.result
         expect last == marked(form)
+      }
+    }
+  }
+}
+
+// What follows is a model of `derive`. It shares only the parsing of each rewrite with the program.
+data ModelRule { stage: Text, reason: Text, rewrites: List<Rewrite> = [] }
+data ModelGrammar { alphabet: List<Text>, rules: List<ModelRule> }
+data ModelPath { symbols: List<u8>, steps: Derivation }
+
+// Each rewrite gets the reason and the stage that are written above it in finnish.rules.
+fn ModelGrammar.read() -> ModelGrammar {
+  parsed = notation.parse(source)
+  var unused = parsed.stages.flat_map(each => each.rules).flat_map(rule => rule.rewrites)
+  var rules = List<ModelRule>(), stage = ""
+  for line in source.lines() {
+    if line.strip_prefix("stage ") is some(name) {
+      stage = name
+    } else if line.strip_prefix("rule ") is some(reason) {
+      rules.push(ModelRule { stage, reason })
+    } else if line.contains("->") and not line.trim().starts_with("//") {
+      rules[rules.size - 1].rewrites.push(unused.remove(0))
+    }
+  }
+
+  ModelGrammar { alphabet: parsed.alphabet, rules }
+}
+
+fn ModelGrammar.input(self, noun: Noun, slot: Slot) -> List<u8> {
+  var spaced = "#"
+  for at, letter in noun.stem.char_list() {
+    if noun.alternation is some(marked) and marked.at == at {
+      spaced.add(" <{marked.gradation.letter}>")
+    }
+
+    spaced.add(" {letter}")
+  }
+
+  spaced.add(" <{noun.kind.model}> <{slot.number.name}> <{slot.case.name}> #")
+  spaced.words().map(name => u8(@alphabet.find(name) else panic("it's declared")))
+}
+
+// A reader sees the stem, the ending so far, and the number and case that are still to be spelled.
+fn ModelGrammar.visible(self, symbols: [u8], noun: Noun) -> Text {
+  var text = symbols.map(each => @alphabet[each]).join("").replace("#", "")
+  if noun.alternation is some(marked) { text = text.replace("<{marked.gradation.letter}>", "") }
+  spaced = text.replace("<{noun.kind.model}>", " ").replace("<", " ").replace(">", " ")
+  spaced.words().list().join("+")
+}
+
+// Returns every way through the rules.
+fn ModelGrammar.paths(self, noun: Noun, slot: Slot) -> List<ModelPath> {
+  input = @input(noun, slot)
+  var paths: List<ModelPath> = [
+    ModelPath { symbols: input, steps: Derivation { start: @visible(input, noun), changes: [] } },
+  ]
+  for rule in @rules { paths = paths.flat_map(path => @extend(path, rule, noun)) }
+  paths
+}
+
+fn ModelGrammar.extend(self, path: ModelPath, rule: ModelRule, noun: Noun) -> List<ModelPath> {
+  var outputs: List<List<u8>> = [path.symbols]
+  for each in rule.rewrites {
+    outputs = outputs.flat_map(output => rewritten(each, output).keys())
+  }
+
+  if outputs == [path.symbols] { return [path] }
+
+  outputs.map(symbols => {
+    var steps = copy path.steps
+    result = @visible(symbols, noun)
+    if result != @visible(path.symbols, noun) {
+      steps.changes.push(Change { result, stage: rule.stage, reason: rule.reason })
+    }
+
+    ModelPath { symbols, steps }
+  })
+}
+
+test "every form, and every step of its explanation, is what searching and replacing gives" {
+  set_time_limit(120s)
+  model = ModelGrammar.read()
+  for word in OldModule.headwords() {
+    paradigm = Paradigm.of(Noun.find(word))
+    for slot in Slot.all() {
+      expected = model.paths(paradigm.noun, slot)
+      made = paradigm.forms(slot)
+      expect made.size == expected.size
+      for path in expected {
+        spelled = model.visible(path.symbols, paradigm.noun)
+        expect made.any(form => marked(form) == spelled)
+        expect derive(paradigm.noun, slot, spelled.trim_suffix("†")) == path.steps
       }
     }
   }
