@@ -237,3 +237,118 @@ test "every form, and every step of its explanation, is what searching and repla
     }
   }
 }
+
+// The model believes finnish.rules about which reason goes with which rewrite. These don't. Each
+// has a noun, a word before and after one step, and a part of the reason for that step.
+const worked_steps = """
+  talo     talo+singular+nominative  talo             nominative singular has no ending
+  talo     talo+singular+genitive    talo+n           genitive singular ends in -n
+  maa      maa+singular+partitive    maa+tA           partitive ends in -tA
+  talo     talo+singular+partitive   talo+A           partitive ends in -A
+  maa      maa+singular+illative     maa+hVn          illative ends in -hVn
+  hame     hamee+singular+illative   hamee+seen       illative ends in -seen
+  talo     talo+singular+illative    talo+Vn          illative ends in -Vn
+  talo     talo+plural+nominative    talo+t           nominative plural ends in -t
+  talo     talo+plural+genitive      talo+Ien         ends in -Ien.
+  maa      maa+plural+genitive       maa+Iden         ends in -Iden or -Itten.
+  paperi   paperi+plural+genitive    paperi+Itten     ends in -Ien, -Iden or -Itten.
+  kala     kala+plural+genitive      kala+in†         ends in -Ien, or rarely (†) in -in
+  omena    omena+plural+genitive     omena+in†        ends in -Ien, -Iden or -Itten, or rarely
+  tekijä   tekijä+plural+genitive    tekijä+in†       ends in -Iden or -Itten, or rarely (†) in -in
+  uni      une+plural+genitive       une+ten          ends in -ten or -Ien
+  käsi     käte+plural+genitive      käte+ten†        ends in -Ien, or rarely (†) in -ten
+  vieras   vieraa+plural+genitive    vieraa+ten†      -Itten, or rarely (†) in -ten
+  maa      maa+plural+partitive      maa+ItA          ends in -ItA
+  paperi   paperi+plural+partitive   paperi+ItA       ends in -IA or -ItA
+  talo     talo+plural+partitive     talo+IA          ends in -IA.
+  hame     hamee+plural+illative     hamee+Isiin      ends in -Isiin or -IHin
+  vieras   vieraa+plural+illative    vieraa+IHin†     rarely (†) in -IHin
+  talo     talo+plural+illative      talo+IHin        ends in -IHin
+  talo     talo+plural+essive        talo+I+essive    plural is marked by I
+  talo     talo+singular+essive      talo+essive      singular has no marker
+  talo     talo+inessive             talo+ssA         inessive ends in -ssA
+  talo     talo+elative              talo+stA         elative ends in -stA
+  talo     talo+adessive             talo+llA         adessive ends in -llA
+  talo     talo+ablative             talo+ltA         ablative ends in -ltA
+  talo     talo+allative             talo+lle         allative ends in -lle
+  talo     talo+essive               talo+nA          essive ends in -nA
+  talo     talo+translative          talo+ksi         translative ends in -ksi
+  ovi      ove                       ovi              e becomes i
+  nainen   naise                     nainen           -se becomes -nen
+  uni      une+tA                    un+tA            loses its e
+  avain    avaime                    avain            short stem, in -n
+  jänis    jänikse                   jänis            short stem, in -s
+  hame     hamee                     hameX            ends in a silent consonant
+  käsi     käti                      käsi             t becomes s
+  kukka    kukka+n                   kuka+n           kk weakens to k
+  kuppi    kuppi+n                   kupi+n           pp weakens to p
+  tyttö    tyttö+n                   tytö+n           tt weakens to t
+  aika     aika+n                    aja+n            aika and poika weakens to j
+  jalka    jalka+n                   jal°a+n          k is lost
+  ruoka    ruo°a+n                   ruu°a+n          ruoa- or ruua-
+  leipä    leipä+n                   leivä+n          p weakens to v
+  katu     katu+n                    kadu+n           t weakens to d
+  kenkä    kenkä+n                   kengä+n          nk weakens to ng
+  kampa    kampa+n                   kamma+n          mp weakens to mm
+  ilta     ilta+n                    illa+n           lt weakens to ll
+  ranta    ranta+n                   ranna+n          nt weakens to nn
+  parta    parta+n                   parra+n          rt weakens to rr
+  jälki    jälke+n                   jälje+n          k weakens to j
+  puku     puku+n                    puvu+n           k weakens to v
+  tuoli    tuoli+Ien                 tuol+Ien         i is lost
+  tuoli    tuoli+IA                  tuole+IA         i becomes e
+  ovi      ove+IA                    ov+IA            e is lost
+  kala     kala+IA                   kalo+IA          a becomes o (and ä becomes ö)
+  koira    koira+IA                  koir+IA          a or ä is lost
+  omena    omena+ItA                 omeno+ItA        a becomes o before -Iden, -Itten and -ItA
+  omena    omena+IA                  omen+IA          either lost or becomes o
+  omena    omeno+IA                  omeno+IA†        -oja are rare
+  maa      maa+ItA                   ma+ItA           long vowel is shortened
+  suo      suo+ItA                   so+ItA           first vowel of ie, uo or yö is lost
+  talo     talo+IHin                 talo+Ihin        H is h
+  ovi      ov+IHin                   ov+Iin           H is left out
+  talo     talo+IA                   talo+jA          I is j
+  ovi      ov+IA                     ov+iA            I is i
+  meri     mer+tA                    mer+ta           Meri and veri take a
+  talo     talo+A                    talo+a           A is a
+  kynä     kynä+A                    kynä+ä           A is ä
+  talo     talo+Vn                   talo+on          V repeats
+  hame     hameX+ta                  hamet+ta         doubles a t
+  hame     hameX                     hame             isn't written
+  talo     talo+n                    talon            joins the stem
+  reikä    rei°issä                  rei'issä         apostrophe
+  jalka    jal°an                    jalan            leaves no mark
+  """
+
+// Returns the reasons that the noun's explanations give for this step.
+fn reasons_for(word: Str, before: Str, after: Str) -> Set<Text> {
+  paradigm = Paradigm.of(Noun.find(word))
+  var reasons = Set<Text>()
+  for slot in Slot.all() {
+    for form in paradigm.forms(slot) {
+      derivation = derive(paradigm.noun, slot, form.text) else panic("each form is explained")
+      var so_far = derivation.start
+      for change in derivation.changes {
+        if so_far == before and change.result == after { reasons.add(change.reason) }
+        so_far = change.result
+      }
+    }
+  }
+
+  reasons
+}
+
+test "each rule has a worked step, which is given that rule's reason" {
+  all_reasons = finnish.stages.flat_map(stage => stage.rules.map(rule => rule.description))
+  var unseen = copy all_reasons
+  for line in worked_steps.lines() {
+    words = line.words().list()
+    meant = all_reasons.filter(reason => reason.contains(words[3..].join(" ")))
+    expect meant.size == 1
+    expect reasons_for(words[0], words[1], words[2]).keys() == meant
+    unseen.retain(reason => reason != meant[0])
+  }
+
+  // This rule only removes a tag that the reader never sees.
+  expect unseen == ["Otherwise the strong grade stays."]
+}

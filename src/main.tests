@@ -163,6 +163,23 @@ test "the teacher asks how kauppa becomes kaupan" with scenarios {
   })
 }
 
+test "an explanation that passes through every stage is printed in full" with scenarios {
+  with_tool(() => {
+    expect run_command("explain pöytä pöydillä").stdout == """
+      pöytä → pöydillä (adessive plural)
+        pöytä+plural+adessive  dictionary           The stem is pöytä: type 10, like koira, with gradation F.
+        pöytä+I+adessive       endings              The plural is marked by I.
+        pöytä+IllA             endings              The adessive ends in -llA.
+        pöydä+IllA             consonant gradation  The syllable is closed, so t weakens to d.
+        pöyd+IllA              plural stems         In this type, a or ä is lost before the plural I.
+        pöyd+illA              plural stems         The plural I is i.
+        pöyd+illä              vowel harmony        Where no back vowel calls for a, A is ä.
+        pöydillä               spelling             The ending joins the stem.
+
+      """
+  })
+}
+
 test "an explanation says when its form isn't in the key" with scenarios {
   with_tool(() => {
     expect run_command("explain meri merta").stdout.ends_with("which awaits your ruling.\n")
