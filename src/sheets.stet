@@ -104,13 +104,25 @@ fn key_page(chosen: [Exercise], tables: [Table]) -> Html {
   )
 }
 
+data Pages { tables: Text, key: Text, exercises: Text }
+
+pub fn save(folder: Path, tables: [Table], chosen: [Exercise]) {
+  pages = Pages {
+    tables: tables_page(tables).text(),
+    key: key_page(chosen, tables).text(),
+    exercises: exercises_page(chosen).text(),
+  }
+
+  save_pages(folder, pages)
+}
+
 // The old exercises go first and the new ones come last, so that exercises are never left beside
 // another sheet's key, even if the run is cut short.
-pub fn save(folder: Path, tables: [Table], chosen: [Exercise]) {
+fn save_pages(folder: Path, pages: Pages) {
   io.make_folders(folder)
   _lock = io.lock("{folder}/")
   io.remove("{folder}/exercises.html")
-  io.save("{folder}/tables.html", tables_page(tables).text())
-  io.save("{folder}/key.html", key_page(chosen, tables).text())
-  io.save("{folder}/exercises.html", exercises_page(chosen).text())
+  io.save("{folder}/tables.html", pages.tables)
+  io.save("{folder}/key.html", pages.key)
+  io.save("{folder}/exercises.html", pages.exercises)
 }

@@ -50,16 +50,51 @@ test "text from the dictionary is escaped" {
   expect tables_page(tables_of(["kala"])).text().contains("&lt;fish&gt;")
 }
 
-test "whatever fails, exercises are never left beside another sheet's key" {
-  last_week = tables_of(["kauppa"])
-  this_week = tables_of(["järvi"])
-  chosen = exercises.choose(this_week, Case.all, 1, 1)
-  save("out", last_week, exercises.choose(last_week, Case.all, 1, 1))
-  simulate(() => sim.with_crashes(() => {
-    save("out", this_week, chosen) catch _ {}
-  }))
+// These pages need no transducers and no Python, so there's time to try every fault.
+const last_week = Pages { tables: "old tables", key: "old key", exercises: "old exercises" }
+const this_week = Pages { tables: "new tables", key: "new key", exercises: "new exercises" }
 
-  if Fs.files.get("out/exercises.html") is some(questions) {
-    expect questions.contains("järvi") == Fs.files["out/key.html"].contains("järvi")
-  }
+fn saved(name: Str) -> Text { Fs.files.get("out/{name}.html")?.utf8_lossy() else "missing" }
+
+fn on_disk() -> Pages {
+  Pages { tables: saved("tables"), key: saved("key"), exercises: saved("exercises") }
+}
+
+// No page is torn, and any exercises are beside their own key and tables.
+fn is_safe_to_print() -> Bool {
+  found = on_disk()
+  if found.exercises != "missing" { return found == last_week or found == this_week }
+  found.tables is "old tables" | "new tables" and found.key is "old key" | "new key"
+}
+
+fn try_saving() -> Bool {
+  save_pages("out", this_week) catch _ { return false }
+  true
+}
+
+fn expect_recovery(was_saved: Bool) {
+  expect is_safe_to_print()
+  expect not was_saved or on_disk() == this_week
+  expect try_saving() and on_disk() == this_week
+}
+
+test "whatever fails, exercises are never left beside another sheet's key" {
+  save_pages("out", last_week)
+  was_saved = always(is_safe_to_print, () => simulate(() => sim.with_crashes(try_saving)))
+  expect_recovery(was_saved)
+}
+
+test "nor are they after a power cut at any point" {
+  save_pages("out", last_week)
+  most_changes = 24
+  cut_after = each(0..=most_changes)
+  Disk.power_loss_after = cut_after
+  was_saved = try_saving()
+  Disk.restart(each(0..10))
+  Disk.power_loss_after = -1
+
+  // The cuts run from before the first change to after the last.
+  if cut_after == 0 { expect on_disk() == last_week }
+  if cut_after == most_changes { expect was_saved }
+  expect_recovery(was_saved)
 }
