@@ -22,6 +22,9 @@
 - If some nouns are unknown or faulty, the sheets are still written for the others. If none can be
   used, the folder is left as it was.
 - New sheets replace the ones in the folder. The same nouns, options and rulings give the same sheets.
+- No sheets are written if one of the pages would replace the rulings file that's in use.
+- A run that's cut short may leave the folder with no exercises, but never with exercises beside
+  another sheet's key.
 - The nominative singular is never asked, since it's the hint. A noun that has fewer possible
   exercises than `--per-noun` gets all that it has.
 - Only a disputed form, or one that already has a ruling, can be ruled on. If a command has one form

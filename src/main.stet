@@ -156,7 +156,11 @@ fn print_tables(words: [Text], ruled: Rulings) -> u8 {
   found.exit_code()
 }
 
-fn write_sheets(words: [Text], sheet: Worksheet, ruled: Rulings) -> u8 {
+fn cannot_write(why: Str) -> Stop {
+  Stop { code: cannot_run, message: "can't write the sheets: {why}" }
+}
+
+fn write_sheets(words: [Text], sheet: Worksheet, ruled: Rulings, rulings_file: Path) -> u8 {
   claim before sheets.save(_, _, saved) {
     every exercise in saved { is_fair(exercise, ruled) }
   }
@@ -179,9 +183,9 @@ fn write_sheets(words: [Text], sheet: Worksheet, ruled: Rulings) -> u8 {
   }
 
   folder: Path = if sheet.out is some(out) { out.path() } else { "sheets" }
-  sheets.save(folder, tables, chosen) catch e {
-    fail Stop { code: cannot_run, message: "can't write the sheets: {e}" }
-  }
+  loses_rulings = sheets.would_replace(folder, rulings_file) catch e { fail cannot_write("{e}") }
+  if loses_rulings { fail cannot_write("a page would replace your rulings file") }
+  sheets.save(folder, tables, chosen) catch e { fail cannot_write("{e}") }
 
   for line in sheets.held_back(tables) { print("Left out: {line}\n") }
   counts =
@@ -279,7 +283,7 @@ fn run(options: Options) -> u8 {
   match options.command {
     :list => list()
     :table(words) => print_tables(words, load_rulings(rulings_file))
-    :sheets(words, sheet) => write_sheets(words, sheet, load_rulings(rulings_file))
+    :sheets(words, sheet) => write_sheets(words, sheet, load_rulings(rulings_file), rulings_file)
     :explain(noun, form) => explain(noun, nouns.normalize(form), load_rulings(rulings_file))
     :compare => compare(load_rulings(rulings_file))
     :rule(noun, case, number, verdicts) => rule(noun, Slot { case, number }, verdicts, rulings_file)

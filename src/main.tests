@@ -240,3 +240,17 @@ test "an unknown noun gets no sheet" with scenarios {
 test "two sheets written at once aren't mixed" with scenarios {
   with_tool(() => check_concurrent("sheets kauppa", "sheets talo"))
 }
+
+test "a page never replaces the rulings file" with scenarios {
+  file = "sheets/{each("tables", "key", "exercises")}.html"
+  with_tool(() => {
+    write_file(file, `{"rulings": []}`)
+    expect run_command("{rule_on_meri} --rulings {file}").exit_code == 0
+    expect run_command("sheets meri --rulings ./{file}") == CommandResult {
+      exit_code: 2,
+      stderr: "nouns: can't write the sheets: a page would replace your rulings file\n",
+    }
+
+    expect run_command("table meri --rulings {file}").stdout.contains("merta")
+  })
+}

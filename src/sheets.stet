@@ -104,6 +104,11 @@ fn key_page(chosen: [Exercise], tables: [Table]) -> Html {
   )
 }
 
+// Returns true if saving sheets in the folder would replace this file.
+pub fn would_replace(folder: Path, file: Path) -> Bool {
+  ["tables", "key", "exercises"].any(name => io.is_same_file("{folder}/{name}.html", file))
+}
+
 data Pages { tables: Text, key: Text, exercises: Text }
 
 pub fn save(folder: Path, tables: [Table], chosen: [Exercise]) {
