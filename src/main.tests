@@ -210,6 +210,14 @@ test "the key has every correct form" with scenarios {
   })
 }
 
+test "a rare form is marked in the key and the tables" with scenarios {
+  with_tool(() => {
+    expect run_command("sheets kauppa --case genitive").exit_code == 0
+    expect page("sheets/key.html").contains(">kauppojen / kauppain†<")
+    expect page("sheets/tables.html").contains(">kauppojen / kauppain†<")
+  })
+}
+
 test "a disputed form enters the key only after a ruling" with scenarios {
   with_tool(() => {
     expect run_command("sheets meri --case partitive").stdout
@@ -252,5 +260,123 @@ test "a page never replaces the rulings file" with scenarios {
     }
 
     expect run_command("table meri --rulings {file}").stdout.contains("merta")
+  })
+}
+
+fn between(text: Str, start: Str, end: Str) -> Text {
+  rest = text.cut_text(start).1 else panic("the page has this part")
+  rest.cut_text(end).0
+}
+
+fn forms_in(printed: Str) -> List<Text> {
+  printed.replace("†", "").split_text(" / ").map(form => "{form}").sorted()
+}
+
+// These read each output as a person would. An answer's name is like "talo genitive plural".
+type Answers = Map<Text, List<Text>>
+
+fn read_key(html: Str) -> Answers {
+  var answers = Answers()
+  for line in html.lines().filter(each => each.contains("<b>")) {
+    name = "{between(line, `"hint">`, " (")} {between(line, "), ", "<")}"
+    expect answers.put(name, forms_in(between(line, "<b>", "</b>"))) is none
+  }
+
+  answers
+}
+
+fn add_row(edit answers: Answers, row: Str, cells: [Text]) {
+  expect cells.size == 2
+  for at, number in ["singular", "plural"] {
+    if not cells[at].starts_with("(") { answers["{row} {number}"] = forms_in(cells[at]) }
+  }
+}
+
+fn read_tables_page(html: Str) -> Answers {
+  var answers = Answers()
+  for section in html.split_text("<section>").list()[1..] {
+    word = between(section, `<span lang="fi">`, "<")
+    for row in section.split_text("<tr>").list()[2..] {
+      cells = row.split_text("<td").list()[1..].map(cell => between(cell, ">", "<"))
+      add_row(edit answers, "{word} {between(row, "<th>", " ")}", cells)
+    }
+  }
+
+  answers
+}
+
+fn read_printed_tables(text: Str) -> Answers {
+  var answers = Answers()
+  for table in text.split_text("\n\n") {
+    for row in table.lines()[2..13] {
+      columns =
+        row.split_text("  ").filter(each => not each.is_blank()).map(each => "{each.trim()}")
+      add_row(edit answers, "{table.cut(' ').0} {columns[0]}", columns[1..])
+    }
+  }
+
+  answers
+}
+
+fn old_answers(words: [Text]) -> Answers {
+  var answers = Answers()
+  for word in words {
+    for case in Case.all {
+      answers["{word} {case.name} singular"] = OldModule.inflect(word, case.name, false).sorted()
+      answers["{word} {case.name} plural"] = OldModule.inflect(word, case.name, true).sorted()
+    }
+  }
+
+  answers
+}
+
+// Both kinds of table have just these answers. So does the key, apart from the basic forms, and
+// its sentences are the exercises.
+fn expect_everywhere(arguments: Str, take expected: Answers) {
+  expect read_printed_tables(run_command("table {arguments}").stdout) == expected
+  expect run_command("sheets {arguments} --per-noun 99").exit_code == 0
+  expect read_tables_page(page("sheets/tables.html")) == expected
+
+  key_page = page("sheets/key.html")
+  expected.retain((name, _) => not name.ends_with("nominative singular"))
+  expect read_key(key_page) == expected
+
+  blanked = between(key_page, "<ol>\n", "</ol>")
+    .lines()
+    .map(
+      line => line.replace("<b>{between(line, "<b>", "</b>")}</b>", "<span class='blank'></span>")
+    )
+  expect between(page("sheets/exercises.html"), "<ol>\n", "\n</ol>") == blanked.join("\n")
+}
+
+test "every undisputed answer of every noun is in its place on each page" with scenarios {
+  set_time_limit(120s)
+  words = OldModule.headwords()
+  var expected = old_answers(words)
+  for word in words {
+    for cell in Compared.of(word).cells.filter(each => each.disputed().size > 0) {
+      _ = expected.swap_remove("{word} {cell.slot.name()}")
+    }
+  }
+
+  with_tool(() => expect_everywhere(words.join(" "), expected))
+}
+
+test "each pair of rulings on a dispute reaches each page" with scenarios {
+  verdicts = [("merta", each("", "right", "wrong")), ("mertä", each("", "right", "wrong"))]
+  accepted = verdicts.filter(pair => pair.1 == "right").map(pair => "{pair.0}")
+  var expected = old_answers(["meri"])
+  _ = expected.swap_remove("meri partitive singular")
+  if verdicts.all(pair => pair.1 != "") and accepted.size > 0 {
+    expected["meri partitive singular"] = accepted
+  }
+
+  with_tool(() => {
+    for (form, verdict) in verdicts.filter(pair => pair.1 != "") {
+      ruling = "rule meri partitive singular --{verdict} {form} --rulings mine.json"
+      expect run_command(ruling).exit_code == 0
+    }
+
+    expect_everywhere("meri --rulings mine.json", expected)
   })
 }
