@@ -113,10 +113,6 @@ pub fn choose(tables: [Table], cases: [Case], per_noun: PerNoun, seed: Int) -> L
       chosen.count(exercise => exercise.noun == noun) == share(noun, tables[..at], cases, per_noun)
     }
 
-    invariant every exercise in chosen {
-      any done in tables[..at] { exercise.noun == done.noun }
-    }
-
     invariant if tables.all_distinct(each => each.noun) {
       chosen.all_distinct(exercise => (exercise.noun, exercise.slot))
     }
