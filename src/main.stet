@@ -110,12 +110,13 @@ data Found { nouns: List<Compared>, is_complete: Bool }
 
 // Looks up each word once. Those that can't be used are reported and left out.
 fn find_all(words: [Text]) -> Found {
-  // No word is dropped silently.
+  // A word is left out only if it was refused, and the result then says so.
   claim result.is_complete == (Compared.of never failed)
   claim every word in words {
     result.nouns.any(each => each.paradigm.noun.word == word) or Compared.of(word) failed _
   }
 
+  // Each comparison is passed on as it was made.
   claim every each in result.nouns {
     any Compared.of returned compared { identical(compared, each) }
   }
@@ -204,6 +205,12 @@ fn compare(ruled: Rulings) -> u8 {
         }
       }
     }
+  }
+
+  // It asks for attention only over a refused noun or an open dispute.
+  claim if succeeds and result != 0 {
+    (Compared.of failed _)
+      or any Compared.of returned compared { key.has_open_dispute(compared, ruled) }
   }
 
   found = find_all(OldModule.headwords())
