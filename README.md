@@ -46,24 +46,47 @@ gives *mertä* and *vertä*, leaves the apostrophe out of *rei'issä* and its li
 ## Adding a noun or a rule
 Nouns are in legacy/taivutus.py, and rules in src/finnish.rules. The notation is described at the
 top of src/notation.stet. Both files are built into the program, so build it again and run `compare`.
+A new rule also needs a line in `worked_steps`, in src/grammar.tests.
 
 ## What's proved
-- Deciding an answer: each of its forms is given by both sides or was ruled right, and none was
-  ruled wrong. It has every form that either side gives, unless that was ruled wrong. It's held back
-  only while a disputed form has no ruling, or if every form was ruled wrong.
-- Adding a ruling makes it count, and changes the ruling on no other form.
-- A noun that's found is the word that was looked up, with the stem that the dictionary gave for it.
-- A noun's comparison has a cell for every case and number.
-- The exercises that are drawn from have the answers that are in their noun's table.
+The two sides are the noun's transducer and the old module. The proofs take what each gives as it
+is, so they don't show that it's good Finnish. They end where the answers are handed over to be
+laid out as text or HTML.
+
+- **The key.** For each exercise that's saved, every form that only one side gives has a ruling. Its
+  answer has exactly the forms that either side gives for that noun, case and number, less those
+  ruled wrong. This holds for the whole program, from the Python's answers and the loaded rulings.
+- **The tables.** Each one, printed or saved, has its answers decided in that same way, and each
+  exercise has its table's answer. An answer is held back only while a disputed form has no ruling,
+  or if no form is left that wasn't ruled wrong.
+- **Choosing exercises.** Any settled answer in the chosen cases is a candidate, except the
+  nominative singular, and nothing else is. Given tables of different nouns, each gets the number
+  asked for or all that it has, and nothing is asked twice.
+- **The comparison.** A noun has one cell for each case and number, with all of each side's forms
+  for it and no others. `compare` passes only if every headword that the old module lists was
+  compared and no dispute is open. It exits with 1 only for an open dispute or a refused noun.
+- **Looking a noun up.** One that's found is the word that was looked up, with the stem, type,
+  gradation and meaning of its entry. A word is unknown exactly when the dictionary lacks it.
+- **Rulings.** Adding one makes it count, and changes the ruling on no other form. The contents that
+  are prepared for the file have all its earlier rulings and then the new ones. Loading gives what
+  the file holds, and takes no failure but a missing file for having no rulings.
 
 ## What's only tested
 - That the forms are good Finnish. They're tested against hand-written forms for each type and
   gradation, and against the old module for every noun. One author wrote all three, so a teacher's
   eye is still worth having, most of all on the rare variants.
-- Compiling rules and composing transducers, against slow and obvious versions on generated cases.
-- That an explanation reaches its form, for every form of every noun.
-- Putting the answers in tables, drawing the exercises and writing the pages.
-- Saving rulings and sheets, including two runs at once and a crash partway.
+- Reading the rules, on examples. Compiling and composing them, against slow and obvious versions,
+  on generated cases and on every form of every noun.
+- Explanations. Every step of every form, with its stage and reason, is compared with a model that
+  uses no transducers. Each rule that a reader can see also has a step that was worked by hand.
+- Laying out the pages and the printed tables, whose answers are read back for the whole dictionary,
+  and marking rare forms.
+- Tidying the spelling of typed words and of the old module's forms, which changes none of its
+  present forms.
+- That the options and the typed rulings are the ones that get used, and the messages.
+- Writing the files: two runs at once, each single fault that the simulated disk has, and a power
+  cut at each change. Several faults in one run aren't all tried.
 
-Each dictionary entry is validated on every run, and so is its stem giving back its headword. Nothing
-is proved about the Python.
+## What's checked on every run
+Each dictionary entry that's used is validated, and its stem has to give back its headword. No page
+may replace the rulings file. Nothing is proved about the Python.
