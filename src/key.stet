@@ -141,7 +141,24 @@ pub fn Table.of(compared: Compared, rulings: Rulings) -> Table {
     (outcomes.get(cell.slot) is some(:awaits_ruling)) == lacks_ruling(noun.word, cell, rulings)
   }
 
+  // The lemma makes this proof much quicker.
+  prove every cell in compared.cells {
+    if outcomes.get(cell.slot) is some(:settled(answer)) {
+      answer.is_fair(noun, cell.slot, cell.by_old_module, rulings)
+    }
+  } by {
+    if outcomes.get(cell.slot) is some(:settled(answer)) {
+      settled_answers_are_fair(noun, cell, rulings, answer)
+    }
+  }
+
   Table { noun, outcomes }
+}
+
+proof fn settled_answers_are_fair(noun: Noun, cell: Cell, rulings: Rulings, answer: Answer) {
+  require cell.by_rules == Paradigm.of(noun).forms(cell.slot)
+  require settle(noun.word, cell, rulings) == :settled(answer)
+  claim answer.is_fair(noun, cell.slot, cell.by_old_module, rulings)
 }
 
 pub fn Table.outcome(self, slot: Slot) -> read Outcome {
