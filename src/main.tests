@@ -230,6 +230,26 @@ test "a disputed form enters the key only after a ruling" with scenarios {
   })
 }
 
+// The teacher made this ruling when one side still gave vuonna.
+const vuonna_is_right = `
+  {"rulings": [{
+    "noun": "vuosi",
+    "slot": {"case": "essive", "number": "singular"},
+    "form": "vuonna",
+    "verdict": "right"
+  }]}
+  `
+
+test "a form that was ruled right stays in the key when neither side gives it" with scenarios {
+  with_tool(() => {
+    write_file("rulings.json", vuonna_is_right)
+    expect run_command("sheets vuosi --case essive").exit_code == 0
+    expect page("sheets/key.html").contains("<b>vuotena / vuonna</b>")
+    expect run_command("rule vuosi essive singular --wrong vuonna")
+      == CommandResult { stdout: "vuosi essive singular: the key has vuotena\n" }
+  })
+}
+
 test "an unknown noun gets no sheet" with scenarios {
   with_tool(() => {
     expect run_command("sheets kaappi") == CommandResult {
