@@ -49,9 +49,16 @@ pub fn settle(word: Str, cell: Cell, rulings: Rulings) -> Outcome {
   // wrong.
   claim if result is :settled(answer) {
     every text: Text {
-      answer.has(text)
-        == ((cell.rules_give(text) or cell.by_old_module.has(text))
-          and rulings.verdict(word, cell.slot, text) != :wrong)
+      if cell.rules_give(text) or cell.by_old_module.has(text) {
+        answer.has(text) == (rulings.verdict(word, cell.slot, text) != :wrong)
+      }
+    }
+  }
+
+  // Nor for one that she ruled right, whatever the two sides give today.
+  claim every text: Text {
+    if rulings.verdict(word, cell.slot, text) == :right {
+      result is :awaits_ruling or (result is :settled(answer) and answer.has(text))
     }
   }
 
@@ -73,8 +80,8 @@ pub fn settle(word: Str, cell: Cell, rulings: Rulings) -> Outcome {
   if forms.is_empty() { :all_ruled_wrong } else { :settled(Answer { forms }) }
 }
 
-// Each form that only one side gives has a ruling. The answer has just the forms that either side
-// gives, less those that were ruled wrong.
+// Each form that only one side gives has a ruling. A form with a ruling is in the answer just if
+// it was ruled right, and any other form just if both sides give it.
 pub spec fn Answer.is_fair(
   self,
   noun: Noun,
@@ -85,9 +92,10 @@ pub spec fn Answer.is_fair(
   opaque
   every text: Text {
     by_rules = Paradigm.of(noun).forms(slot).any(form => form.text == text)
-    verdict = rulings.verdict(noun.word, slot, text)
-    (by_rules == old_forms.has(text) or verdict is not none)
-      and @has(text) == ((by_rules or old_forms.has(text)) and verdict != :wrong)
+    match rulings.verdict(noun.word, slot, text) {
+      some(verdict) => @has(text) == (verdict == :right)
+      none => @has(text) == by_rules and @has(text) == old_forms.has(text)
+    }
   }
 }
 
