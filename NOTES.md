@@ -6,6 +6,9 @@
   with only the undisputed forms could have a student marked wrong.
 - **May the teacher give a form that neither side gives?** Not today. If she rules every form of a
   case wrong, it stays out of the key.
+- **Does a ruling outlast its dispute?** Here it does, until she changes it: a form that was ruled
+  wrong stays out even if both sides later give it, and one that was ruled right stays in even if
+  neither does. `compare` lists only present disputes. The other way is to ask her again.
 
 ## What must always hold
 1. A form that the rules and the old module disagree on is not in the key until I have ruled on it.
@@ -29,7 +32,6 @@
   exercises than `--per-noun` gets all that it has.
 - Only a disputed form, or one that already has a ruling, can be ruled on. If a command has one form
   that can't, none of its rulings is saved.
-- A form that was ruled wrong stays out even if both sides later give it.
 - A missing rulings file means no rulings. A damaged one stops the run, and isn't overwritten.
 - Rare forms are listed last. The order of the others means nothing.
 - `explain` shows only forms that the rules make, and says if the form is held back or ruled wrong.

@@ -54,8 +54,9 @@ is, so they don't show that it's good Finnish. They end where the answers are ha
 laid out as text or HTML.
 
 - **The key.** For each exercise that's saved, every form that only one side gives has a ruling. Its
-  answer has exactly the forms that either side gives for that noun, case and number, less those
-  ruled wrong. This holds for the whole program, from the Python's answers and the loaded rulings.
+  answer has exactly the forms that were ruled right for that noun, case and number, and those that
+  both sides give and weren't ruled wrong. This holds for the whole program, from the Python's
+  answers and the loaded rulings.
 - **The tables.** Each one, printed or saved, has its answers decided in that same way, and each
   exercise has its table's answer. An answer is held back only while a disputed form has no ruling,
   or if no form is left that wasn't ruled wrong.

@@ -76,7 +76,8 @@ pub fn settle(word: Str, cell: Cell, rulings: Rulings) -> Outcome {
 
   if unruled(word, cell, rulings).size > 0 { return :awaits_ruling }
 
-  forms = offered(cell).filter(form => rulings.verdict(word, cell.slot, form.text) != :wrong)
+  forms = offered(cell, rulings.forms(word, cell.slot))
+    .filter(form => rulings.verdict(word, cell.slot, form.text) != :wrong)
   if forms.is_empty() { :all_ruled_wrong } else { :settled(Answer { forms }) }
 }
 
@@ -99,14 +100,15 @@ pub spec fn Answer.is_fair(
   }
 }
 
-// Returns the forms that either side gives.
-fn offered(cell: Cell) -> List<Form> {
+// Returns the forms that either side gives, and those that were ruled on, which may be older.
+fn offered(cell: Cell, ruled_on: [Text]) -> List<Form> {
   claim every text: Text {
-    result.any(form => form.text == text) == (cell.rules_give(text) or cell.by_old_module.has(text))
+    result.any(form => form.text == text)
+      == (cell.rules_give(text) or cell.by_old_module.has(text) or ruled_on.has(text))
   }
 
   var forms = copy cell.by_rules
-  for text in cell.by_old_module {
+  for text in cell.by_old_module + ruled_on {
     if not forms.any(form => form.text == text) { forms.push(Form { text, is_rare: false }) }
   }
 

@@ -50,7 +50,9 @@ expect key_for(["a"], ["b"], [("a", :wrong), ("b", :wrong)]) == "none"
 
 // After either side has changed, an earlier ruling settles nothing new, and still counts.
 expect key_for(["a"], ["c"], [("a", :right), ("b", :wrong)]) == "awaits"
-expect key_for(["a"], ["a"], [("b", :right)]) == "a"
+expect key_for(["a"], ["a"], [("b", :right)]) == "a / b"
+expect key_for(["a"], ["a"], [("b", :right), ("b", :right)]) == "a / b"
+expect key_for(["a"], ["a"], [("b", :right), ("b", :wrong)]) == "a"
 expect key_for(["a", "b"], ["a", "b"], [("b", :wrong)]) == "a"
 
 test "a table holds back just the disputed slot" {

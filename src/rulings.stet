@@ -23,6 +23,13 @@ pub fn Rulings.verdict(self, noun: Str, slot: Slot, form: Str) -> Verdict? {
   )?.verdict
 }
 
+// Returns the forms that have a ruling in this slot of the noun.
+pub fn Rulings.forms(self, noun: Str, slot: Slot) -> List<Text> {
+  claim every form: Text { result.has(form) == (@verdict(noun, slot, form) is not none) }
+
+  @rulings.filter(each => each.noun == noun and each.slot == slot).map(each => each.form)
+}
+
 pub fn Rulings.record(edit self, ruling: Ruling) {
   // The new ruling counts, and every other form's ruling stays as it was.
   claim @verdict(ruling.noun, ruling.slot, ruling.form) == ruling.verdict
