@@ -67,3 +67,12 @@ test "a rare form is marked" {
   shop = Table.of(Compared.of("kauppa"), ruled([]))
   expect shown(shop.outcome(Slot { case: :genitive, number: :plural })) == "kauppojen / kauppain†"
 }
+
+test "a rare form comes after one that only the old module gives" {
+  cell = Cell {
+    ..cell_of([], ["a", "b", "c"]),
+    by_rules: [Form { text: "a", is_rare: false }, Form { text: "b", is_rare: true }],
+  }
+
+  expect shown(settle("meri", cell, ruled([("c", :right)]))) == "a / c / b†"
+}
