@@ -10,6 +10,11 @@ import ./slots { Slot }
 pub type Answer { pub readonly forms: List<Form> }
   claim @forms.size > 0
 
+  // Only rare forms follow a rare one.
+  claim every at in 1..@forms.size {
+    if @forms[at - 1].is_rare { @forms[at].is_rare }
+  }
+
 pub type Outcome = settled(Answer) | awaits_ruling | all_ruled_wrong
 
 spec fn Answer.has(self, text: Str) -> Bool { @forms.any(form => form.text == text) }
