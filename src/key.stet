@@ -83,6 +83,7 @@ pub fn settle(word: Str, cell: Cell, rulings: Rulings) -> Outcome {
 
   forms = offered(cell, rulings.forms(word, cell.slot))
     .filter(form => rulings.verdict(word, cell.slot, form.text) != :wrong)
+    .sorted_by(form => form.is_rare)
   if forms.is_empty() { :all_ruled_wrong } else { :settled(Answer { forms }) }
 }
 
