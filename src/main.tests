@@ -188,6 +188,14 @@ test "an explanation says when its form isn't in the key" with scenarios {
   })
 }
 
+test "a rare form can be copied from a table, with its mark" with scenarios {
+  with_tool(() => {
+    expect run_command("explain kauppa kauppain†") == run_command("explain kauppa kauppain")
+    expect run_command("rule omena partitive plural --right omenoja†").stdout
+      == "omena partitive plural: the key has omenoita / omenia / omenoja†\n"
+  })
+}
+
 fn page(path: Str) -> Text { read_file(path) else panic("the page was written") }
 
 test "this week's nouns become tables, exercises and a key" with scenarios {
