@@ -1,3 +1,4 @@
+import ./old_module { OldModule }
 import ./rulings { Ruling, Verdict }
 
 const partitive = Slot { case: :partitive, number: :singular }
@@ -75,4 +76,14 @@ test "a rare form comes after one that only the old module gives" {
   }
 
   expect shown(settle("meri", cell, ruled([("c", :right)]))) == "a / c / b†"
+}
+
+test "every form that's printed is understood when it's typed back" {
+  for word in OldModule.headwords() {
+    for cell in Compared.of(word).cells {
+      for form in offered(cell, []) {
+        expect nouns.normalize(Answer { forms: [form] }.text()) == form.text
+      }
+    }
+  }
 }
