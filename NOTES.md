@@ -20,8 +20,8 @@
 7. An explanation shows the changes that really made the form.
 
 ## Other rules
-- Typed words are matched without regard to capitals, and a noun that's named twice is used once.
-  Only a headword is known: an inflected form or a compound of known nouns is unknown.
+- Typed words are matched without regard to capitals or a †, and a noun that's named twice is used
+  once. Only a headword is known: an inflected form or a compound of known nouns is unknown.
 - If some nouns are unknown or faulty, the sheets are still written for the others. If none can be
   used, the folder is left as it was.
 - New sheets replace the ones in the folder. The same nouns, options and rulings give the same sheets.

@@ -69,9 +69,9 @@ pub fn Refusal.message(self, word: Str) -> Text {
 }
 
 // Returns a word as the dictionary would spell it. Some keyboards type ä as two characters, or
-// curl an apostrophe.
+// curl an apostrophe, and a rare form that's copied from a table comes with its mark.
 pub fn normalize(typed: Str) -> Text {
-  unicode.nfc(unicode.lower(unicode.trim(typed))).replace("’", "'")
+  unicode.nfc(unicode.lower(unicode.trim(typed.replace("†", "")))).replace("’", "'")
 }
 
 // The noun has the entry's stem, type, gradation and meaning.
