@@ -7,12 +7,39 @@ name=$(basename "$PROGRAM")
 cp -R "$PROGRAM" "$PROGRAM.foreign" .
 module=$(echo "$name".foreign/src.old_module.*/project)
 rm -rf "$module/__pycache__"
+known=$("$PROGRAM" list | wc -l)
+
+# Each of 9 odd values goes in each of an entry's 5 fields, in place of the entry, and in place of
+# its headword.
+faults=$((9 * 7))
 cat >> "$module/taivutus.py" <<'PYTHON'
-STEMS["iso"] = (99999999999999999999, "", "iso", "", "big")
+ODD = [None, True, 1.5, 10**20, -10**20, b"o", ("o",), "\ud800", "o\udc80o"]
+for row, odd in zip("abcdefghi", ODD, strict=True):
+    for at, column in enumerate("abcde"):
+        word = f"x{row}{column}o"
+        fields = [1, "", word, "", "a meaning"]
+        fields[at] = odd
+        STEMS[word] = tuple(fields)
+    STEMS[f"y{row}o"] = odd
+    STEMS[odd] = STEMS["talo"]
 PYTHON
 
-code=0
-"./$name" sheets iso talo > out 2> err || code=$?
-[ "$code" = 1 ] || { echo "exit code $code, not 1: $(cat err)"; exit 1; }
-grep -q '^nouns: iso: faulty entry' err
+# Runs the copy, which has to ask for attention and print this many lines on standard error.
+expect_reports() {
+  expected=$1
+  shift
+  code=0
+  "./$name" "$@" > out 2> err || code=$?
+  [ "$code" = 1 ] || { echo "$*: exit code $code, not 1: $(cat err)"; exit 1; }
+  [ "$(wc -l < err)" -eq "$expected" ] || { echo "$*: not $expected reports: $(cat err)"; exit 1; }
+}
+
+expect_reports $faults list
+[ "$(wc -l < out)" -eq "$known" ]
+
+expect_reports $faults compare
+grep -q "for $((known)) nouns" out
+
+expect_reports 1 sheets xdao talo
+grep -q '^nouns: xdao: faulty entry' err
 grep -q talossa sheets/tables.html
