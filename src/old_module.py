@@ -1,10 +1,31 @@
-"""The Python side of old_module.stet."""
+"""The Python side of old_module.stet.
+
+An exception is reported as a fault of one noun, where a result that doesn't fit the port would end
+the program. So everything is checked before it's returned.
+"""
 import taivutus
 from stet import Entry
 
 
+def _is_text(value):
+    return type(value) is str and not any("\ud800" <= char <= "\udfff" for char in value)
+
+
+def _text(value, name):
+    if not _is_text(value):
+        raise TypeError(f"{name} isn't text")
+    return value
+
+
+def _number(value, name):
+    if type(value) is not int or value.bit_length() > 63:
+        raise TypeError(f"{name} isn't a whole number of at most 63 bits")
+    return value
+
+
 def headwords():
-    return list(taivutus.STEMS)
+    # One that isn't text is spelled out, and will be reported as unknown.
+    return [word if _is_text(word) else ascii(word) for word in taivutus.STEMS]
 
 
 def lookup(word):
@@ -12,12 +33,13 @@ def lookup(word):
     if entry is None:
         return None
 
-    # An exception is reported as a fault of this noun, where a wrong type would end the program.
-    for field, expected in [("type", int), ("gradation", str), ("strong", str), ("english", str)]:
-        if type(entry[field]) is not expected:
-            raise TypeError(f"the field '{field}' isn't of type {expected.__name__}")
-    return Entry(entry["type"], entry["gradation"], entry["strong"], entry["english"])
+    return Entry(
+        _number(entry["type"], "its type"),
+        _text(entry["gradation"], "its gradation"),
+        _text(entry["strong"], "its stem"),
+        _text(entry["english"], "its meaning"),
+    )
 
 
 def inflect(word, case, is_plural):
-    return taivutus.inflect(word, case, is_plural)
+    return [_text(form, "a form") for form in taivutus.inflect(word, case, is_plural)]
