@@ -291,6 +291,14 @@ test "a page never replaces the rulings file" with scenarios {
   })
 }
 
+test "nor does it take the place of one that's still to be made" with scenarios {
+  file = "sheets/{each("tables", "key", "exercises")}.html"
+  with_tool(() => {
+    expect run_command("sheets meri --rulings {file}").exit_code == 2
+    expect read_file(file) is none
+  })
+}
+
 fn between(text: Str, start: Str, end: Str) -> Text {
   rest = text.cut_text(start).1 else panic("the page has this part")
   rest.cut_text(end).0
