@@ -25,7 +25,8 @@
 - If some nouns are unknown or faulty, the sheets are still written for the others. If none can be
   used, the folder is left as it was.
 - New sheets replace the ones in the folder. The same nouns, options and rulings give the same sheets.
-- No sheets are written if one of the pages would replace the rulings file that's in use.
+- No sheets are written if one of the pages would replace the rulings file that's in use, even
+  if that file hasn't been made yet.
 - A run that's cut short may leave the folder with no exercises, but never with exercises beside
   another sheet's key.
 - The nominative singular is never asked, since it's the hint. A noun that has fewer possible

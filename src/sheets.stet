@@ -104,9 +104,13 @@ fn key_page(chosen: [Exercise], tables: [Table]) -> Html {
   )
 }
 
-// Returns true if saving sheets in the folder would replace this file.
+// Returns true if saving sheets in the folder would replace this file, or take its place before
+// it's made.
 pub fn would_replace(folder: Path, file: Path) -> Bool {
-  ["tables", "key", "exercises"].any(name => io.is_same_file("{folder}/{name}.html", file))
+  ["tables", "key", "exercises"].any(name => {
+    path: Path = "{folder}/{name}.html"
+    io.is_same_file(path, file) or io.is_within(path, file)
+  })
 }
 
 data Pages { tables: Text, key: Text, exercises: Text }
