@@ -68,9 +68,10 @@ laid out as text or HTML.
   compared and no dispute is open. It exits with 1 only for an open dispute or a refused noun.
 - **Looking a noun up.** One that's found is the word that was looked up, with the stem, type,
   gradation and meaning of its entry. A word is unknown exactly when the dictionary lacks it.
-- **Rulings.** Adding one makes it count, and changes the ruling on no other form. The contents that
-  are prepared for the file have all its earlier rulings and then the new ones. Loading gives what
-  the file holds, and takes no failure but a missing file for having no rulings.
+- **Rulings.** Only the `rule` command saves any, and it saves just the verdicts that were typed, for
+  that noun, case and number. Adding one makes it count, and changes the ruling on no other form.
+  The contents that are prepared for the file have all its earlier rulings and then the new ones.
+  Loading gives what the file holds, and takes no failure but a missing file for having no rulings.
 
 ## What's only tested
 - That the forms are good Finnish. They're tested against hand-written forms for each type and
@@ -84,7 +85,7 @@ laid out as text or HTML.
   and marking rare forms.
 - Tidying the spelling of typed words and of the old module's forms, which changes none of its
   present forms.
-- That the options and the typed rulings are the ones that get used, and the messages.
+- Which forms may be ruled on, that the options are the ones that get used, and the messages.
 - Writing the files: two runs at once, each single fault that the simulated disk has, and a power
   cut at each change. Several faults in one run aren't all tried.
 

@@ -220,6 +220,8 @@ fn compare(ruled: Rulings) -> u8 {
 }
 
 fn find_one(typed: Str) -> Compared {
+  claim if succeeds { result.paradigm.noun.word == nouns.normalize(typed) }
+
   word = nouns.normalize(typed)
   Compared.of(word) catch refusal {
     fail Stop { code: needs_attention, message: refusal.message(word) }
@@ -245,8 +247,25 @@ fn explain(typed: Str, form: Str, ruled: Rulings) -> u8 {
   0
 }
 
+spec fn Verdicts.gives(self, ruling: Ruling) -> Bool {
+  match ruling.verdict {
+    :right => @right.any(typed => nouns.normalize(typed) == ruling.form)
+    :wrong => @wrong.any(typed => nouns.normalize(typed) == ruling.form)
+  }
+}
+
 // Saves all of the verdicts, or none of them.
 fn rule(noun: Str, slot: Slot, verdicts: Verdicts, file: Path) -> u8 {
+  // It saves each verdict that the teacher gave, and no other.
+  claim before rulings.save(path, saved) {
+    path == file and every ruling: Ruling {
+      saved.has(ruling)
+        == (ruling.noun == nouns.normalize(noun) and ruling.slot == slot and verdicts.gives(ruling))
+    }
+  }
+
+  claim if succeeds { rulings.save returned _ }
+
   compared = find_one(noun)
   word = compared.paradigm.noun.word
   cell = compared.cell(slot)
@@ -286,6 +305,9 @@ fn rule(noun: Str, slot: Slot, verdicts: Verdicts, file: Path) -> u8 {
 }
 
 fn run(options: Options) -> u8 {
+  // No dispute is settled behind the teacher's back.
+  claim if options.command is not :rule(_, _, _, _) { rulings.save never called }
+
   rulings_file: Path = if options.rulings is some(file) { file.path() } else { "rulings.json" }
   match options.command {
     :list => list()
