@@ -91,4 +91,5 @@ laid out as text or HTML.
 
 ## What's checked on every run
 Each dictionary entry that's used is validated, and its stem has to give back its headword. No page
-may replace the rulings file. Nothing is proved about the Python.
+may replace the rulings file: that check is proved to come before every save, and what it finds is
+only tested. Nothing is proved about the Python.

@@ -48,6 +48,14 @@ spec fn is_fair(exercise: Exercise, ruled: Rulings) -> Bool {
   }
 }
 
+// Sheets are saved only in a folder that was found not to hold the loaded rulings under a page's
+// name.
+claim before sheets.save(folder, _, _) {
+  any sheets.would_replace(checked, file) returned false {
+    checked == folder and last rulings.load(file) returned _
+  }
+}
+
 // Nothing else writes a file.
 claim never uses files except [files.read, rulings.save, sheets.save]
 
