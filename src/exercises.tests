@@ -29,3 +29,36 @@ test "the seed decides the sheet" {
   expect choose(tables, Case.all, 4, 1) == choose(tables, Case.all, 4, 1)
   expect choose(tables, Case.all, 4, 1) != choose(tables, Case.all, 4, 2)
 }
+
+// A sentence that called for another case would have a student marked wrong for good Finnish.
+test "each sentence calls for the form that's asked" {
+  table = tables_of(["talo"])[0]
+  filled = candidates(table, Case.all).map(each => {
+    (before, after) = sentence(each.slot.case, each.slot.number)
+    "{before}{each.answer.text()}{after}"
+  })
+
+  expect filled.join("\n") == """
+    Missä talot ovat?
+    Tässä on talon kuva.
+    Tässä on talojen kuva.
+    Ajattelen usein taloa.
+    Ajattelen usein taloja.
+    Mikä talossa on parasta?
+    Mikä taloissa on parasta?
+    Puhumme tänään talosta.
+    Puhumme tänään taloista.
+    Haluan tutustua taloon.
+    Haluan tutustua taloihin.
+    Myös talolla on oma tarinansa.
+    Myös taloilla on oma tarinansa.
+    Se näyttää talolta.
+    Ne näyttävät taloilta.
+    Mitä talolle tapahtui?
+    Mitä taloille tapahtui?
+    Pidin sitä talona.
+    Pidin niitä taloina.
+    Luulin sitä taloksi.
+    Luulin niitä taloiksi.
+    """
+}

@@ -78,6 +78,15 @@ test "the comparison lists each disputed form" with scenarios {
   })
 }
 
+test "the comparison shows each ruling" with scenarios {
+  with_tool(() => {
+    expect run_command("{rule_on_meri} --rulings mine.json").exit_code == 0
+    lines = run_command("compare --rulings mine.json").stdout.lines().map(line => "{line}")
+    expect lines[0].ends_with("ruled right") and lines[1].ends_with("ruled wrong")
+    expect lines[18].ends_with("Agreed: 2102. Ruled on: 1. Awaiting a ruling: 9.")
+  })
+}
+
 test "the comparison passes once every dispute is ruled on" with scenarios {
   with_tool(() => {
     for line in run_command("compare").stdout.lines().filter(each => each.contains("only the")) {
@@ -215,6 +224,22 @@ test "the key has every correct form" with scenarios {
     expect run_command("sheets paperi --case genitive --out week2").exit_code == 0
     expect page("week2/key.html")
       .contains("Tässä on <b>paperien / papereiden / papereitten</b> kuva.")
+  })
+}
+
+test "the seed and the cases that are typed decide the exercises" with scenarios {
+  with_tool(() => {
+    var sheets_made = List<Text>()
+    for seed in [1, 2, 1] {
+      expect run_command("sheets talo --seed {seed}").exit_code == 0
+      sheets_made.push(page("sheets/exercises.html"))
+    }
+
+    expect sheets_made[0] != sheets_made[1] and sheets_made[0] == sheets_made[2]
+
+    expect run_command("sheets talo --case essive --case nominative").exit_code == 0
+    expect read_key(page("sheets/key.html")).keys().sorted()
+      == ["talo essive plural", "talo essive singular", "talo nominative plural"]
   })
 }
 

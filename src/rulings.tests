@@ -27,6 +27,36 @@ test "what's saved is read back" (first: List<Ruling>, second: List<Ruling>) {
   expect load("rulings.json").rulings == first + second
 }
 
+// The built program wrote this.
+const sample = `
+  {
+    "rulings": [
+      {
+        "noun": "reikä",
+        "slot": {
+          "case": "inessive",
+          "number": "plural"
+        },
+        "form": "rei'issä",
+        "verdict": "right"
+      }
+    ]
+  }
+  `
+
+test "a real file is read, even after an editor has saved it" {
+  io.save("rulings.json", each("{sample}\n", "\u{feff}{sample.replace("\n", "\r\n")}"))
+  slot = Slot { case: :inessive, number: :plural }
+  earlier = Ruling { noun: "reikä", slot, form: "rei'issä", verdict: :right }
+  save("rulings.json", [merta])
+  expect load("rulings.json").rulings == [earlier, merta]
+}
+
+test "a file that's cut short is never taken for one with fewer rulings" {
+  io.save("rulings.json", sample.bytes[..each(0..sample.size)])
+  expect load("rulings.json") fails json.Error { .. }
+}
+
 test "a damaged file is refused and left alone" {
   damaged = each("", `{}`, `{"rulings": [`, `{"rulings": [], "more": 1}`)
   io.save("rulings.json", damaged)

@@ -39,6 +39,13 @@ test "a disputed form is on no page, and the key says what's left out" {
   expect key_page(chosen, tables).text().contains("<li>meri partitive singular (awaits a ruling)")
 }
 
+test "a table says what each case means, and explains † only if it has one" {
+  shop = tables_page(tables_of(["kauppa"])).text()
+  expect shop.contains(`elative <span class="hint">out of</span>`)
+  expect shop.contains("† correct, but rare")
+  expect not tables_page(tables_of(["talo"])).text().contains("†")
+}
+
 test "text from the dictionary is escaped" {
   OldModule.lookup.answer_next(Entry {
     kotus_type: 9,

@@ -49,3 +49,9 @@ expect_text err 'kaupunki: unknown noun'
 
 expect_exit 2 sheets kauppa --out rulings.json
 expect_text err "can't write the sheets"
+
+# Output that's lost is an error.
+code=0
+"$PROGRAM" table kauppa >&- 2> err || code=$?
+[ "$code" = 2 ] || { echo "with no standard output: exit code $code, not 2"; exit 1; }
+expect_text err 'output was lost'
