@@ -6,6 +6,12 @@
   with only the undisputed forms could have a student marked wrong.
 - **May the teacher give a form that neither side gives?** Not today. If she rules every form of a
   case wrong, it stays out of the key.
+- **May she rule out a form that both sides give?** Not today, unless it already has a ruling. This
+  guards against typing slips, but a mistake that the two share can then be mended only in the code.
+- **Should the essive of vuosi include vuonna?** Both sides give only vuotena, which is the form
+  that the exercise's sentence calls for. So the table lacks the everyday form for "in the year".
+- **Should a file that `--rulings` names have to exist?** Not today, so a slip in its name, like a
+  run from another folder, means no rulings. Disputed answers are then held back.
 - **Does a ruling outlast its dispute?** Here it does, until she changes it: a form that was ruled
   wrong stays out even if both sides later give it, and one that was ruled right stays in even if
   neither does. `compare` lists only present disputes. The other way is to ask her again.
@@ -25,6 +31,8 @@
 - If some nouns are unknown or faulty, the sheets are still written for the others. If none can be
   used, the folder is left as it was.
 - New sheets replace the ones in the folder. The same nouns, options and rulings give the same sheets.
+- A ruling doesn't change sheets that are already written. Writing them again after one can give
+  other exercises, so the new key may not fit the ones that were handed out.
 - No sheets are written if one of the pages would replace the rulings file that's in use, even
   if that file hasn't been made yet.
 - A run that's cut short may leave the folder with no exercises, but never with exercises beside

@@ -48,6 +48,10 @@ Nouns are in legacy/taivutus.py, and rules in src/finnish.rules. The notation is
 top of src/notation.stet. Both files are built into the program, so build it again and run `compare`.
 A new rule also needs a line in `worked_steps`, in src/grammar.tests.
 
+Read a new noun's table yourself too, since `compare` can't find a mistake that both sides make.
+They share its type, so *kana* entered as type 10 gets *kanien* from both. Neither knows compounds,
+so *rautatie* would get *rautatiessa*.
+
 ## What's proved
 The two sides are the noun's transducer and the old module. The proofs take what each gives as it
 is, so they don't show that it's good Finnish. They end where the answers are handed over to be
@@ -59,7 +63,7 @@ laid out as text or HTML.
   answers and the loaded rulings.
 - **The tables.** Each one, printed or saved, has its answers decided in that same way, and each
   exercise has its table's answer. An answer is held back only while a disputed form has no ruling,
-  or if no form is left that wasn't ruled wrong.
+  or if no form is left that wasn't ruled wrong. The forms that are marked rare come last.
 - **Choosing exercises.** Any settled answer in the chosen cases is a candidate, except the
   nominative singular, and nothing else is. Given tables of different nouns, each gets the number
   asked for or all that it has, and nothing is asked twice.
@@ -85,6 +89,7 @@ laid out as text or HTML.
   and marking rare forms.
 - Tidying the spelling of typed words and of the old module's forms, which changes none of its
   present forms.
+- That a faulty entry is reported and doesn't stop the run, on odd values in the real Python.
 - Which forms may be ruled on, that the options are the ones that get used, and the messages.
 - Writing the files: two runs at once, each single fault that the simulated disk has, and a power
   cut at each change. Several faults in one run aren't all tried.

@@ -51,7 +51,8 @@ pub fn Compared.of(word: Str) -> Compared {
 
   paradigm = Paradigm.of(Noun.find(word))
 
-  // This catches a wrong stem or type, which both sides would inflect in the same wrong way.
+  // Both sides would inflect a wrong stem or type in the same wrong way. This catches one that
+  // changes the basic form, but not a type that differs only elsewhere, such as 10 in place of 9.
   basic_forms = paradigm.forms(Slot { case: :nominative, number: :singular }).map(form => form.text)
   if basic_forms != [word] {
     fail Refusal.faulty("its stem and type make the basic form {basic_forms.join(" or ")}")
