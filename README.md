@@ -43,6 +43,17 @@ Ten answers are in dispute at the start, because the old module was written with
 gives *mertä* and *vertä*, leaves the apostrophe out of *rei'issä* and its like, and lacks the rare
 *omenojen* and *omenoja*.
 
+## Overruling both sides
+You have the last word on every form. With `--overrule` you can rule out a form that both sides
+give, or supply one that neither does.
+
+    tmp/nouns rule vuosi essive singular --overrule --right vuonna
+
+The tables and the key then have *vuotena / vuonna*. It isn't built in because it doesn't fit the
+exercise's sentence, where the key will now accept it too. A form that you supply has to be one word
+of the letters a to z, å, ä and ö, with an apostrophe or a hyphen only between two letters. Nothing
+else checks its spelling, and `explain` can't show how it's made.
+
 ## Adding a noun or a rule
 Nouns are in legacy/taivutus.py, and rules in src/finnish.rules. The notation is described at the
 top of src/notation.stet. Both files are built into the program, so build it again and run `compare`.
@@ -50,7 +61,7 @@ A new rule also needs a line in `worked_steps`, in src/grammar.tests.
 
 Read a new noun's table yourself too, since `compare` can't find a mistake that both sides make.
 They share its type, so *kana* entered as type 10 gets *kanien* from both. Neither knows compounds,
-so *rautatie* would get *rautatiessa*.
+so *rautatie* would get *rautatiessa*. Mend the entry, or correct such forms with `--overrule`.
 
 ## What's proved
 The two sides are the noun's transducer and the old module. The proofs take what each gives as it

@@ -2,7 +2,7 @@
 import ./comparison { Cell, Compared }
 import ./grammar { Form, Paradigm }
 import ./nouns { Noun }
-import ./rulings { Rulings }
+import ./rulings { Rulings, Verdict }
 import ./slots { Slot }
 
 // Only `settle` makes an Answer, and tables, exercises and the key get their forms from nothing
@@ -28,6 +28,14 @@ pub fn unruled(word: Str, cell: Cell, rulings: Rulings) -> List<Text> {
 // slip.
 pub fn may_rule_on(word: Str, cell: Cell, form: Str, rulings: Rulings) -> Bool {
   cell.disputed().has(form) or rulings.verdict(word, cell.slot, form) is not none
+}
+
+// When she overrules, she may also rule on any form that a side gives, and supply a word of her
+// own.
+pub fn may_overrule(cell: Cell, form: Str, verdict: Verdict) -> Bool {
+  cell.rules_give(form)
+    or cell.by_old_module.has(form)
+    or (verdict is :right and nouns.is_word(form))
 }
 
 // A form that only one side gives has no ruling.

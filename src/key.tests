@@ -1,5 +1,5 @@
 import ./old_module { OldModule }
-import ./rulings { Ruling, Verdict }
+import ./rulings { Ruling }
 
 const partitive = Slot { case: :partitive, number: :singular }
 
@@ -55,6 +55,12 @@ expect key_for(["a"], ["a"], [("b", :right)]) == "a / b"
 expect key_for(["a"], ["a"], [("b", :right), ("b", :right)]) == "a / b"
 expect key_for(["a"], ["a"], [("b", :right), ("b", :wrong)]) == "a"
 expect key_for(["a", "b"], ["a", "b"], [("b", :wrong)]) == "a"
+
+// Only a form that neither side gives has to be a word, and it can't be ruled wrong.
+expect may_overrule(cell_of(["a b"], ["a b"]), "a b", each(:right, :wrong))
+expect may_overrule(cell_of(["a"], ["a"]), "b", :right)
+expect not may_overrule(cell_of(["a"], ["a"]), "b", :wrong)
+expect not may_overrule(cell_of(["a"], ["a"]), "a b", each(:right, :wrong))
 
 test "a table holds back just the disputed slot" {
   unsettled = Table.of(Compared.of("meri"), ruled([]))

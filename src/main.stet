@@ -1,7 +1,7 @@
 import cli
 import io
 import system
-import ./comparison { Compared }
+import ./comparison { Cell, Compared }
 import ./exercises { Exercise, PerNoun }
 import ./grammar
 import ./key { Table }
@@ -71,7 +71,7 @@ type Command =
   | sheets(nouns: Words, Worksheet)  // write case tables, exercises and an answer key
   | explain(noun: Text, form: Text)  // show each change that makes a form
   | compare  // check every form of every noun against the old module
-  | rule(noun: Text, case: Case, number: Number, Verdicts)  // rule on disputed forms
+  | rule(noun: Text, case: Case, number: Number, Verdicts)  // rule forms right or wrong
 
 data Worksheet {
   out: cli.File?,         // the folder to write in (default: sheets)
@@ -85,6 +85,7 @@ Worksheet is cli.Cli { out as "--out FOLDER", cases as "--case" }
 data Verdicts {
   right: List<Text>,  // a form that's correct
   wrong: List<Text>,  // a form that isn't
+  overrule: Bool,     // allow forms that aren't disputed
 } where right.size + wrong.size > 0, "give a form with --right or --wrong"
 
 Verdicts is cli.Cli { right as "--right FORM", wrong as "--wrong FORM" }
@@ -262,6 +263,34 @@ spec fn Verdicts.gives(self, ruling: Ruling) -> Bool {
   }
 }
 
+// Says why this ruling, which is one of those that were typed, can't be made.
+fn objection(
+  ruling: Ruling,
+  typed: [Ruling],
+  cell: Cell,
+  earlier: Rulings,
+  overrule: Bool,
+) -> Text? {
+  form = ruling.form
+  place = "the {ruling.slot.name()} of {ruling.noun}"
+  is_contradicted = typed.any(other => other.form == form and other.verdict != ruling.verdict)
+  can_overrule = key.may_overrule(cell, form, ruling.verdict)
+  if key.may_rule_on(ruling.noun, cell, form, earlier) or (overrule and can_overrule) {
+    return if is_contradicted { "{form} can't be both right and wrong" } else { none }
+  }
+
+  if not overrule {
+    would_help = can_overrule and not is_contradicted
+    hint = if would_help { "; add --overrule to rule on it anyway" } else { "" }
+    return "{form} isn't disputed in {place}{hint}"
+  }
+
+  match ruling.verdict {
+    :right => "\"{form}\" isn't one word of the letters a to z, å, ä and ö"
+    :wrong => "neither side gives {form} in {place}, and it has no ruling"
+  }
+}
+
 // Saves all of the verdicts, or none of them.
 fn rule(noun: Str, slot: Slot, verdicts: Verdicts, file: Path) -> u8 {
   // It saves each verdict that the teacher gave, and no other.
@@ -292,15 +321,8 @@ fn rule(noun: Str, slot: Slot, verdicts: Verdicts, file: Path) -> u8 {
     })
 
   for ruling in added {
-    if not key.may_rule_on(word, cell, ruling.form, earlier) {
-      fail Stop {
-        code: needs_attention,
-        message: "{ruling.form} isn't disputed in the {slot.name()} of {word}",
-      }
-    }
-
-    if added.any(other => other.form == ruling.form and other.verdict != ruling.verdict) {
-      fail Stop { code: needs_attention, message: "{ruling.form} can't be both right and wrong" }
+    if objection(ruling, added, cell, earlier, verdicts.overrule) is some(message) {
+      fail Stop { code: needs_attention, message }
     }
   }
 

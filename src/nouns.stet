@@ -74,6 +74,13 @@ pub fn normalize(typed: Str) -> Text {
   unicode.nfc(unicode.lower(unicode.trim(typed.replace("†", "")))).replace("’", "'")
 }
 
+// A word is Finnish letters, with an apostrophe or a hyphen only between two of them.
+pub fn is_word(text: Str) -> Bool {
+  text.replace("'", "-")
+    .split('-')
+    .all(part => not part.is_empty() and part.chars.all(letter => letters.chars.has(letter)))
+}
+
 // The noun has the entry's stem, type, gradation and meaning.
 pub spec fn Noun.is_from(self, entry: Entry) -> Bool {
   @stem == entry.stem

@@ -1,4 +1,4 @@
-// The teacher's rulings on disputed forms, and the file that keeps them.
+// The teacher's rulings on forms, and the file that keeps them.
 import io
 import json { Json }
 import ./slots { Slot }
