@@ -52,7 +52,8 @@ give, or supply one that neither does.
 The tables and the key then have *vuotena / vuonna*. It isn't built in because it doesn't fit the
 exercise's sentence, where the key will now accept it too. A form that you supply has to be one word
 of the letters a to z, å, ä and ö, with an apostrophe or a hyphen only between two letters. Nothing
-else checks its spelling, and `explain` can't show how it's made.
+else checks its spelling, and `explain` can't show how it's made. `compare` lists these rulings too,
+with `both sides` or `neither side`.
 
 ## Adding a noun or a rule
 Nouns are in legacy/taivutus.py, and rules in src/finnish.rules. The notation is described at the

@@ -42,11 +42,25 @@ pub fn case_table(table: Table) -> Text {
   text
 }
 
-fn dispute_rows(word: Str, cell: Cell, rulings: Rulings) -> List<List<Text>> {
-  cell.disputed().map(form => [
+table sides(by_rules: Bool, by_old_module: Bool) -> Str {
+  true  | true  => "both sides"
+  true  | false => "only the rules"
+  false | true  => "only the old module"
+  false | false => "neither side"
+}
+
+// Returns the disputed forms, and then the others that have a ruling, in the order first ruled on.
+fn listed_forms(word: Str, cell: Cell, rulings: Rulings) -> List<Text> {
+  var forms = cell.disputed()
+  for form in rulings.forms(word, cell.slot) { forms.push_unique(form) }
+  forms
+}
+
+fn comparison_rows(word: Str, cell: Cell, rulings: Rulings) -> List<List<Text>> {
+  listed_forms(word, cell, rulings).map(form => [
     "{word} {cell.slot.name()}",
     form,
-    if cell.rules_give(form) { "only the rules" } else { "only the old module" },
+    sides(cell.rules_give(form), cell.by_old_module.has(form)),
     match rulings.verdict(word, cell.slot, form) {
       some(verdict) => "ruled {verdict.name}"
       none => "awaits a ruling"
@@ -54,15 +68,16 @@ fn dispute_rows(word: Str, cell: Cell, rulings: Rulings) -> List<List<Text>> {
   ])
 }
 
-// Lists every disputed form, and then the totals.
+// Lists every form that's disputed or has a ruling, and then the totals.
 pub fn comparison_report(all: [Compared], rulings: Rulings) -> Text {
   var rows = List<List<Text>>(), slots = 0, agreed = 0, waiting = 0
   for compared in all {
     word = compared.paradigm.noun.word
     for cell in compared.cells {
-      rows.append(dispute_rows(word, cell, rulings))
+      listed = comparison_rows(word, cell, rulings)
       slots += 1
-      if cell.disputed().is_empty() { agreed += 1 }
+      if listed.is_empty() { agreed += 1 }
+      rows.append(listed)
       if key.unruled(word, cell, rulings).size > 0 { waiting += 1 }
     }
   }
