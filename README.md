@@ -37,7 +37,13 @@ you've ruled on each such form. `compare` lists them.
     tmp/nouns rule meri partitive singular --right merta --wrong mertä
 
 Rulings are kept in rulings.json in the current folder, or in the file that `--rulings` names. Rule
-again to change your mind.
+again to change your mind. If the named file doesn't exist, `rule` makes it, while `table`, `sheets`,
+`explain` and `compare` stop with exit code 2.
+
+**Run it from the folder that has your rulings.json, or name the file with `--rulings`.** From any
+other folder it finds no rulings, and doesn't say so. Disputed answers are held back again, forms
+that you supplied are missing from the key, and those that you overruled are back in it. A ruling
+made there starts a second file.
 
 Ten answers are in dispute at the start, because the old module was written with three shortcuts. It
 gives *mertä* and *vertä*, leaves the apostrophe out of *rei'issä* and its like, and lacks the rare

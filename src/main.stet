@@ -52,7 +52,7 @@ spec fn is_fair(exercise: Exercise, ruled: Rulings) -> Bool {
 // name.
 claim before sheets.save(folder, _, _) {
   any sheets.would_replace(checked, file) returned false {
-    checked == folder and last rulings.load(file) returned _
+    checked == folder and last rulings.load(file, _) returned _
   }
 }
 
@@ -109,8 +109,8 @@ fn print(text: Str) {
   }
 }
 
-fn load_rulings(file: Path) -> Rulings {
-  rulings.load(file) catch e {
+fn load_rulings(file: Path, must_exist: Bool = false) -> Rulings {
+  rulings.load(file, must_exist) catch e {
     fail Stop { code: cannot_run, message: "can't read the rulings: {e}" }
   }
 }
@@ -339,12 +339,17 @@ fn run(options: Options) -> u8 {
   claim if options.command is not :rule(_, _, _, _) { rulings.save never called }
 
   rulings_file: Path = if options.rulings is some(file) { file.path() } else { "rulings.json" }
+
+  // A named file that's missing is likely a typing slip, so only `rule` goes on without it.
+  must_exist = options.rulings is not none
   match options.command {
     :list => list()
-    :table(words) => print_tables(words, load_rulings(rulings_file))
-    :sheets(words, sheet) => write_sheets(words, sheet, load_rulings(rulings_file), rulings_file)
-    :explain(noun, form) => explain(noun, nouns.normalize(form), load_rulings(rulings_file))
-    :compare => compare(load_rulings(rulings_file))
+    :table(words) => print_tables(words, load_rulings(rulings_file, must_exist))
+    :sheets(words, sheet) =>
+      write_sheets(words, sheet, load_rulings(rulings_file, must_exist), rulings_file)
+    :explain(noun, form) =>
+      explain(noun, nouns.normalize(form), load_rulings(rulings_file, must_exist))
+    :compare => compare(load_rulings(rulings_file, must_exist))
     :rule(noun, case, number, verdicts) => rule(noun, Slot { case, number }, verdicts, rulings_file)
   }
 }

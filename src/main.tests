@@ -65,6 +65,28 @@ test "damaged rulings stop the run" with scenarios {
 }
 
 const rule_on_meri = "rule meri partitive singular --right merta --wrong mertä"
+const no_rulings = `{"rulings": []}`
+
+test "a slip in the name of the rulings file stops the run" with scenarios {
+  command = each("table meri mari", "sheets vuosi kauppa", "explain kauppa kaupan", "compare")
+  file = each("rulngs.json", "rulings.json", "week2/rulings.json")
+  with_tool(() => {
+    expect run_command("--rulings {file} {command}") == CommandResult {
+      exit_code: 2,
+      stderr: "nouns: can't read the rulings: \"{file}\": no such file or folder\n",
+    }
+
+    expect read_file(file) is none and read_file("sheets/tables.html") is none
+  })
+}
+
+test "the list needs no rulings file, and a ruling makes one" with scenarios {
+  with_tool(() => {
+    expect run_command("list --rulings mine.json").exit_code == 0
+    expect run_command("{rule_on_meri} --rulings mine.json").exit_code == 0
+    expect run_command("table meri --rulings mine.json").stdout.contains("merta")
+  })
+}
 
 test "the comparison lists each disputed form" with scenarios {
   with_tool(() => {
@@ -117,6 +139,8 @@ test "a form enters the table once both sides of its dispute are ruled on" with 
     expect run_command("rule meri partitive singular --wrong mertä")
       == CommandResult { stdout: "meri partitive singular: the key has merta\n" }
     expect run_command("table meri").stdout.contains("merta")
+    write_file("other.json", no_rulings)
+    expect run_command("table meri --rulings other.json").stdout.contains("(awaits a ruling)")
     expect not run_command("table meri --rulings other.json").stdout.contains("merta")
     expect run_command("rule meri partitive singular --wrong merta").stdout
       == "meri partitive singular: every form is ruled wrong, so it stays out of the key\n"
@@ -480,7 +504,7 @@ test "two sheets written at once aren't mixed" with scenarios {
 test "a page never replaces the rulings file" with scenarios {
   file = "sheets/{each("tables", "key", "exercises")}.html"
   with_tool(() => {
-    write_file(file, `{"rulings": []}`)
+    write_file(file, no_rulings)
     expect run_command("{rule_on_meri} --rulings {file}").exit_code == 0
     expect run_command("sheets meri --rulings ./{file}") == CommandResult {
       exit_code: 2,
@@ -496,6 +520,12 @@ test "nor does it take the place of one that's still to be made" with scenarios 
   with_tool(() => {
     expect run_command("sheets meri --rulings {file}").exit_code == 2
     expect read_file(file) is none
+
+    // Only the default file gets as far as this check while it's missing.
+    expect run_command("sheets meri --out rulings.json") == CommandResult {
+      exit_code: 2,
+      stderr: "nouns: can't write the sheets: a page would replace your rulings file\n",
+    }
   })
 }
 
@@ -608,6 +638,7 @@ test "each pair of rulings on a dispute reaches each page" with scenarios {
   }
 
   with_tool(() => {
+    write_file("mine.json", no_rulings)
     for (form, verdict) in verdicts.filter(pair => pair.1 != "") {
       ruling = "rule meri partitive singular --{verdict} {form} --rulings mine.json"
       expect run_command(ruling).exit_code == 0

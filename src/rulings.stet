@@ -56,15 +56,23 @@ fn decode(contents: [u8]?) -> Rulings {
   json.decode_saved<Rulings>(saved)
 }
 
-pub fn load(file: Path) -> Rulings {
-  // It gives what the file holds. No failure but a missing file is taken for having no rulings.
+pub fn load(file: Path, must_exist: Bool = false) -> Rulings {
+  // It gives what the file holds. No failure is taken for having no rulings, except that a file
+  // which needn't exist is missing.
   claim if succeeds {
     (any io.read(path, _) returned saved {
       path == file and result == json.decode_saved<Rulings>(saved)
-    }) or (io.read(file) failed io.Error { reason: :missing, .. } and result.rulings.is_empty())
+    })
+      or (not must_exist
+        and io.read(file) failed io.Error { reason: :missing, .. }
+        and result.rulings.is_empty())
   }
 
-  contents = io.read(file) catch io.Error { reason: :missing, .. } { return decode(none) }
+  contents = io.read(file) catch e {
+    if e.reason is :missing and not must_exist { return decode(none) }
+    fail e
+  }
+
   decode(contents)
 }
 

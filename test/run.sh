@@ -41,6 +41,13 @@ expect_count sheets/key.html '<b>' $((total * 21 - 9))
 expect_count sheets/key.html "issä</b> on parasta?</span> <span class=\"hint\">reikä" 1
 expect_count sheets/key.html reiissä 0
 
+# A slip in the name of the rulings file leaves nothing behind.
+expect_exit 2 --rulings rulngs.json sheets $nouns --out week2
+expect_text err rulngs.json
+for path in rulngs.json week2; do
+  [ ! -e $path ] || { echo "$path was made"; exit 1; }
+done
+
 expect_exit 0 explain kauppa kaupan
 expect_text out 'pp weakens to p'
 
