@@ -27,6 +27,11 @@ Print the pages from a browser. The explanation looks like this:
 
 Where several forms are correct, the key lists them all, with † after a rare one.
 
+The exercises and the key have the same code under their titles, such as "Sheet 7KD2QX". Check that
+the key's matches the students' before you mark. A ruling that frees an answer, or takes one out, can
+give other exercises when you write the sheets again, and so another code. Any other ruling keeps
+the exercises and the code, so mark with the newest key that matches.
+
 The exit code is 1 if something needs your attention, such as an unknown noun, a refused ruling or
 a dispute that `compare` found open. It's 2 for a wrong command line or a file that can't be used.
 

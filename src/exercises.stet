@@ -1,5 +1,6 @@
 // Chooses the fill-in exercises.
 import random
+import xxh
 import ./comparison { Compared }
 import ./key { Answer, Table }
 import ./nouns { Noun }
@@ -138,6 +139,26 @@ fn draw(table: Table, cases: [Case], per_noun: PerNoun, edit rng: random.Rng) ->
 
   possible = candidates(table, cases)
   rng.sample(possible, min(per_noun, possible.size))
+}
+
+// It leaves out I, L, O and U, which are easily misread.
+const code_symbols = "0123456789ABCDEFGHJKMNPQRSTVWXYZ"
+
+// Returns six capitals or digits that stand for what's asked, in order. The answers play no part,
+// so a corrected key still matches the sheets that were handed out.
+pub fn sheet_code(chosen: [Exercise]) -> Text {
+  code_of(chosen.map(exercise => (exercise.noun.word, exercise.slot)))
+}
+
+fn code_of(questions: [(Text, Slot)]) -> Text {
+  lines = questions.map(((word, slot)) => "{word} {slot.case.name} {slot.number.name}\n")
+  var bits = xxh.xxh64(lines.join("")), code = ""
+  for _ in 0..6 {
+    code.push_char(Char(code_symbols[Int(bits % 32)]))
+    bits /= 32
+  }
+
+  code
 }
 
 pub proof fn drawn_answers_are_fair(exercise: Exercise, compared: Compared, rulings: Rulings) {

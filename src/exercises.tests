@@ -1,5 +1,5 @@
 import ./comparison { Compared }
-import ./rulings { Rulings }
+import ./rulings { Ruling, Rulings }
 
 fn tables_of(words: [Text]) -> List<Table> {
   words.map(word => Table.of(Compared.of(word), Rulings { rulings: [] }))
@@ -28,6 +28,48 @@ test "the seed decides the sheet" {
   tables = tables_of(["kauppa", "talo"])
   expect choose(tables, Case.all, 4, 1) == choose(tables, Case.all, 4, 1)
   expect choose(tables, Case.all, 4, 1) != choose(tables, Case.all, 4, 2)
+}
+
+test "a change of noun, case, number or order gives another code" {
+  all = tables_of(["kauppa", "talo"]).flat_map(table => candidates(table, Case.all))
+  var codes: List<Text> = [sheet_code([])]
+  for first in all {
+    codes.push(sheet_code([first]))
+    for second in all { codes.push(sheet_code([first, second])) }
+  }
+
+  expect Set.of(codes).size == 1 + 42 + 42 * 42
+  expect codes.all(code => code.size == 6 and code.bytes.all(byte => byte is 'A'..='Z' | '0'..='9'))
+}
+
+// A later build has to give this code too, or its keys won't match the sheets that are in use.
+expect code_of([("talo", Slot { case: :genitive, number: :plural })]) == "VNP04Y"
+
+test "a ruling that leaves the same answers in the key leaves the same sheet" {
+  all = ["kauppa", "meri", "omena"].map(word => Compared.of(word))
+  before = all.map(compared => Table.of(compared, Rulings { rulings: [] }))
+  var tried = 0
+  for compared in all {
+    for cell in compared.cells {
+      for form in cell.by_rules.map(each => each.text) + ["oma"] {
+        for verdict in rulings.Verdict.all {
+          ruling = Ruling { noun: compared.paradigm.noun.word, slot: cell.slot, form, verdict }
+          after = all.map(each => Table.of(each, Rulings { rulings: [ruling] }))
+          if asked(after, 99, 0).sorted() != asked(before, 99, 0).sorted() { continue }
+          tried += 1
+          expect asked(after, 4, tried) == asked(before, 4, tried)
+          expect sheet_code(choose(after, Case.all, 4, tried))
+            == sheet_code(choose(before, Case.all, 4, tried))
+        }
+      }
+    }
+  }
+
+  expect tried > 200
+}
+
+fn asked(tables: [Table], per_noun: PerNoun, seed: Int) -> List<Text> {
+  choose(tables, Case.all, per_noun, seed).map(each => name(each))
 }
 
 // A sentence that called for another case would have a student marked wrong for good Finnish.

@@ -462,6 +462,48 @@ test "a disputed form enters the key only after a ruling" with scenarios {
   })
 }
 
+data Sheet { code: Text, exercises: Text, key: Text }
+
+// Writes the sheets, and reads the code that has to be under both titles.
+fn write_week(seed: Int) -> Sheet {
+  expect run_command("sheets meri järvi joki saari ranta kala silta vesi --seed {seed}").exit_code
+    == 0
+  exercises_page = page("sheets/exercises.html")
+  key_page = page("sheets/key.html")
+  code = between(exercises_page, "</h1>\n<p class='code'>Sheet ", "</p>")
+  expect code.size == 6 and between(key_page, "</h1>\n<p class='code'>Sheet ", "</p>") == code
+  expect key_page.contains("check that this code matches the one on the students' sheet")
+  Sheet { code, exercises: between(exercises_page, "<ol>", "</ol>"), key: key_page }
+}
+
+test "after an answer is freed, the code changes just if the exercises do" with scenarios {
+  set_time_limit(120s)
+  seeds = List.filled_by(20, at => at + 1)
+  with_tool(() => {
+    before = seeds.map(seed => write_week(seed))
+    expect run_command(rule_on_meri).exit_code == 0
+    after = seeds.map(seed => write_week(seed))
+    for at, sheet in before {
+      expect (sheet.code == after[at].code) == (sheet.exercises == after[at].exercises)
+    }
+
+    expect seeds.count(seed => before[seed - 1].code != after[seed - 1].code) == 18
+  })
+}
+
+test "a corrected key still matches the sheet that was handed out" with scenarios {
+  with_tool(() => {
+    handed_out = write_week(1)
+    [noun, case, number] =
+      read_key(handed_out.key).keys()[0].words().list() else panic("it has these")
+    expect run_command("rule {noun} {case} {number} --overrule --right oma").exit_code == 0
+    expect run_command("rule meri partitive singular --right merta").exit_code == 0
+    corrected = write_week(1)
+    expect corrected.code == handed_out.code and corrected.exercises == handed_out.exercises
+    expect corrected.key.contains(" / oma") and not handed_out.key.contains(" / oma")
+  })
+}
+
 // The teacher made this ruling when one side still gave vuonna.
 const vuonna_is_right = `
   {"rulings": [{

@@ -63,11 +63,16 @@ fn list_item(exercise: Exercise, in_blank: Html) -> Html {
     """
 }
 
+fn code_line(chosen: [Exercise]) -> Html {
+  "<p class='code'>Sheet {exercises.sheet_code(chosen)}</p>"
+}
+
 fn exercises_page(chosen: [Exercise]) -> Html {
   items = chosen.map(exercise => list_item(exercise, "<span class='blank'></span>"))
   page(
     "Exercises",
     """
+      {code_line(chosen)}
       <p>Name: <span class="blank"></span></p>
       <p>Fill in each noun in the form that's named. Where several forms are correct, one is enough.</p>
       <ol>
@@ -96,6 +101,8 @@ fn key_page(chosen: [Exercise], tables: [Table]) -> Html {
   page(
     "Answer key",
     """
+      {code_line(chosen)}
+      <p>Before you mark, check that this code matches the one on the students' sheet.</p>
       <p>Where several forms are listed, accept any of them. ({reports.rare_note})</p>
       <ol>
       {items}</ol>

@@ -4,6 +4,7 @@
   h2 { margin: 1.5em 0 0.3em; }
   h2 small, .hint, .note { color: #555; font-weight: normal; }
   .hint, .note { font-size: 10pt; }
+  .code { font: bold 12pt monospace; }
   section, li { break-inside: avoid; }
   table { border-collapse: collapse; width: 100%; }
   th, td { border-bottom: 1px solid #ccc; padding: 0.2em 0.5em; text-align: left; }
