@@ -81,8 +81,8 @@ is, so they don't show that it's good Finnish. They end where the answers are ha
 laid out as text or HTML.
 
 - **The key.** For each exercise that's saved, every form that only one side gives has a ruling. Its
-  answer has exactly the forms that were ruled right for that noun, case and number, and those that
-  both sides give and weren't ruled wrong. This holds for the whole program, from the Python's
+  answer has exactly the forms that were last ruled right for that noun, case and number, and those
+  that both sides give and have no ruling. This holds for the whole program, from the Python's
   answers and the loaded rulings.
 - **The tables.** Each one, printed or saved, has its answers decided in that same way, and each
   exercise has its table's answer. An answer is held back only while a disputed form has no ruling,
@@ -93,12 +93,18 @@ laid out as text or HTML.
 - **The comparison.** A noun has one cell for each case and number, with all of each side's forms
   for it and no others. `compare` passes only if every headword that the old module lists was
   compared and no dispute is open. It exits with 1 only for an open dispute or a refused noun.
+  The forms that are picked for its list are just those that are disputed or have a ruling.
 - **Looking a noun up.** One that's found is the word that was looked up, with the stem, type,
   gradation and meaning of its entry. A word is unknown exactly when the dictionary lacks it.
 - **Rulings.** Only the `rule` command saves any, and it saves just the verdicts that were typed, for
   that noun, case and number. Adding one makes it count, and changes the ruling on no other form.
   The contents that are prepared for the file have all its earlier rulings and then the new ones.
   Loading gives what the file holds, and takes no failure but a missing file for having no rulings.
+  If the file that `--rulings` names can't be read, `table`, `sheets`, `explain` and `compare` stop
+  with code 2, print no results and save no sheets.
+- **What may be ruled on.** Nothing is saved unless each form is disputed or has a ruling, or with
+  `--overrule` is given by both sides or is a word that's ruled right. What counts as a word is
+  only tested.
 
 ## What's only tested
 - That the forms are good Finnish. They're tested against hand-written forms for each type and
@@ -109,11 +115,14 @@ laid out as text or HTML.
 - Explanations. Every step of every form, with its stage and reason, is compared with a model that
   uses no transducers. Each rule that a reader can see also has a step that was worked by hand.
 - Laying out the pages and the printed tables, whose answers are read back for the whole dictionary,
-  and marking rare forms.
+  marking rare forms, and where a supplied form goes among the common ones.
 - Tidying the spelling of typed words and of the old module's forms, which changes none of its
   present forms.
 - That a faulty entry is reported and doesn't stop the run, on odd values in the real Python.
-- Which forms may be ruled on, that the options are the ones that get used, and the messages.
+- That the options are the ones that get used, the messages, and the order and totals of `compare`.
+- The sheet's code: that both pages have the same one, and that other exercises get another. Two
+  different sheets have about one chance in a billion of sharing one.
+- That a ruling which neither frees an answer nor takes one out keeps the exercises and the code.
 - Writing the files: two runs at once, each single fault that the simulated disk has, and a power
   cut at each change. Several faults in one run aren't all tried.
 

@@ -263,6 +263,17 @@ spec fn Verdicts.gives(self, ruling: Ruling) -> Bool {
   }
 }
 
+// The teacher may rule on a form that's disputed or has a ruling. When she overrules, she may also
+// rule on one that both sides give, and rule any word right.
+spec fn is_allowed(ruling: Ruling, cell: Cell, earlier: Rulings, overrule: Bool) -> Bool {
+  by_rules = cell.rules_give(ruling.form)
+  by_old_module = cell.by_old_module.has(ruling.form)
+  by_rules != by_old_module
+    or earlier.verdict(ruling.noun, cell.slot, ruling.form) is not none
+    or (overrule and by_rules and by_old_module)
+    or (overrule and ruling.verdict == :right and nouns.is_word(ruling.form))
+}
+
 // Says why this ruling, which is one of those that were typed, can't be made.
 fn objection(
   ruling: Ruling,
@@ -271,6 +282,10 @@ fn objection(
   earlier: Rulings,
   overrule: Bool,
 ) -> Text? {
+  claim (result is none)
+    == (is_allowed(ruling, cell, earlier, overrule)
+      and typed.all(other => other.form != ruling.form or other.verdict == ruling.verdict))
+
   form = ruling.form
   place = "the {ruling.slot.name()} of {ruling.noun}"
   is_contradicted = typed.any(other => other.form == form and other.verdict != ruling.verdict)
@@ -298,6 +313,15 @@ fn rule(noun: Str, slot: Slot, verdicts: Verdicts, file: Path) -> u8 {
     path == file and every ruling: Ruling {
       saved.has(ruling)
         == (ruling.noun == nouns.normalize(noun) and ruling.slot == slot and verdicts.gives(ruling))
+    }
+  }
+
+  // Nothing is saved unless every one of them is allowed.
+  claim before rulings.save(_, saved) {
+    last rulings.load(file, _) returned earlier and any find_one returned compared {
+      every ruling in saved {
+        is_allowed(ruling, compared.cell(slot), earlier, verdicts.overrule)
+      }
     }
   }
 
@@ -337,6 +361,12 @@ fn rule(noun: Str, slot: Slot, verdicts: Verdicts, file: Path) -> u8 {
 fn run(options: Options) -> u8 {
   // No dispute is settled behind the teacher's back.
   claim if options.command is not :rule(_, _, _, _) { rulings.save never called }
+
+  // No answer is shown or saved without the rulings in the file that she named.
+  claim if options.rulings is some(named) and options.command is not :list | :rule(_, _, _, _) {
+    (any io.read(path, _) returned _ { path == named.path() })
+      or (fails Stop { code: 2, .. } and print never called and sheets.save never called)
+  }
 
   rulings_file: Path = if options.rulings is some(file) { file.path() } else { "rulings.json" }
 

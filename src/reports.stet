@@ -51,6 +51,12 @@ table sides(by_rules: Bool, by_old_module: Bool) -> Str {
 
 // Returns the disputed forms, and then the others that have a ruling, in the order first ruled on.
 fn listed_forms(word: Str, cell: Cell, rulings: Rulings) -> List<Text> {
+  claim every form: Text {
+    result.has(form)
+      == (cell.rules_give(form) != cell.by_old_module.has(form)
+        or rulings.verdict(word, cell.slot, form) is not none)
+  }
+
   var forms = cell.disputed()
   for form in rulings.forms(word, cell.slot) { forms.push_unique(form) }
   forms

@@ -18,6 +18,17 @@ pub fn Rulings.verdict(self, noun: Str, slot: Slot, form: Str) -> Verdict? {
   claim (result is none)
     == @rulings.all(each => each.noun != noun or each.slot != slot or each.form != form)
 
+  // It's the verdict of her last ruling on that form.
+  claim every at, ruling in @rulings {
+    if ruling.noun == noun and ruling.slot == slot and ruling.form == form {
+      result == ruling.verdict or any later in at + 1..@rulings.size {
+        @rulings[later].noun == noun
+          and @rulings[later].slot == slot
+          and @rulings[later].form == form
+      }
+    }
+  }
+
   @rulings.last_where(
     each => each.noun == noun and each.slot == slot and each.form == form
   )?.verdict

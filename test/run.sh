@@ -41,6 +41,15 @@ expect_count sheets/key.html '<b>' $((total * 21 - 9))
 expect_count sheets/key.html "issä</b> on parasta?</span> <span class=\"hint\">reikä" 1
 expect_count sheets/key.html reiissä 0
 
+# An overruling changes the key, but neither the exercises nor their code.
+cp sheets/exercises.html handed_out.html
+expect_exit 0 rule vuosi essive singular --overrule --right vuonna
+expect_exit 0 sheets $nouns --per-noun 99
+expect_count sheets/key.html '<b>vuotena / vuonna</b>' 1
+cmp sheets/exercises.html handed_out.html
+sheet_code=$(grep -E -o 'Sheet [A-Z0-9]{6}<' handed_out.html)
+expect_count sheets/key.html "$sheet_code" 1
+
 # A slip in the name of the rulings file leaves nothing behind.
 expect_exit 2 --rulings rulngs.json sheets $nouns --out week2
 expect_text err rulngs.json
