@@ -1,17 +1,18 @@
 # Notes
 
 ## Open questions
-- **May `--overrule` rule right a form that isn't one word, if it already has a ruling?** Here it
-  may, since `rule` accepts that without the option. Only a ruling that was typed into the file by
-  hand, or one on an odd form that a side used to give, can lead to this.
-- **Should `compare` list the rulings on a noun that's now unknown or faulty?** Not today, since
-  that noun has no answers. They stay in the file, and count again once the noun is back.
+- **Is an added noun that has lost its shape in the file faulty, or is the file damaged?** Here a
+  wrong value makes that noun faulty. A missing or unknown field, or a type that isn't a whole
+  number, makes the file damaged, as it does in a ruling.
+- **Should type 27 imply gradation F?** Kotus gives käsi no letter, but the old module gives it F.
+  Here `add` needs the F too, and without it says that the rules make käti.
 
 ## What must always hold
 1. A form that the rules and the old module disagree on is not in the key until I have ruled on it.
 2. An answer in the key has every correct form, so no student is marked wrong unfairly.
 3. A form that I ruled wrong is never in the key, and my rulings are never lost.
-4. A noun that isn't in the dictionary, or whose entry is faulty, is reported and never guessed at.
+4. A noun that's neither in the dictionary nor added, or whose entry is faulty, is reported and
+   never guessed at.
 5. Every exercise has its answer in the key.
 6. The comparison covers every form of every noun.
 7. An explanation shows the changes that really made the form.
@@ -20,10 +21,14 @@
 9. A ruling that neither frees an answer nor takes one out changes no exercise, nor their order, nor
    the sheet's code.
 10. The exercises and the key from one run carry the same code.
+11. An added noun is used only if the rules make its headword and all three forms that I gave.
+12. Adding, replacing or removing a noun changes no other noun's answers.
+13. No command loses a ruling, or a noun that I didn't replace or remove, even if two run at once or
+    one is cut short.
 
 ## Other rules
 - Typed words are matched without regard to capitals or a †, and a noun that's named twice is used
-  once. Only a headword is known: an inflected form or a compound of known nouns is unknown.
+  once. Only a headword is known: an inflected form, or a compound that I haven't added, is unknown.
 - If some nouns are unknown or faulty, the sheets are still written for the others. If none can be
   used, the folder is left as it was.
 - New sheets replace the ones in the folder. The same nouns, options and rulings give the same sheets.
@@ -39,17 +44,34 @@
   exercises than `--per-noun` gets all that it has.
 - A whole answer is held back while any disputed form in it lacks a ruling. A ruling on one form
   settles no dispute over another. An answer whose forms are all ruled wrong stays out of the key.
-- A ruling outlasts its dispute, until I change it.
-- A disputed form, or one that already has a ruling, can be ruled on. With `--overrule`, so can one
-  that both sides give, and one that neither gives can be ruled right if it's one word: the letters
-  a to z, å, ä and ö, with an apostrophe or a hyphen only between two letters.
+- A ruling outlasts its dispute, until I change it. It outlasts replacing or removing its noun too.
+  `compare` doesn't list it while the noun is unknown or faulty, and it counts again once it's back.
+- A disputed form, or one that already has a ruling, can be ruled on, even if it isn't one word.
+  With `--overrule`, so can one that both sides give, and one that neither gives can be ruled right
+  if it's one word: the letters a to z, å, ä and ö, with an apostrophe or a hyphen only between two
+  letters.
 - If a command has a form that can't be ruled on, none of its rulings is saved. The refusal names
   the first such form, and mentions `--overrule` only if that would have allowed it.
 - After an answer's disputed forms, `compare` lists its other forms that have a ruling, once each,
   in the order first ruled on. An answer with any ruling and no open dispute counts as "Ruled on".
-- If the file that `--rulings` names is missing, `table`, `sheets`, `explain` and `compare` name it,
-  exit with 2 and do nothing else, while `rule` makes it. Without the option, a missing rulings.json
-  means no rulings. A damaged file stops the run, and isn't overwritten.
+- If the file that `--rulings` names is missing, `rule` and `add` make it. The other commands name
+  it, exit with 2 and do nothing else. Without the option, a missing rulings.json means no rulings
+  and no added nouns. A damaged file stops every command with 2, and isn't overwritten.
 - Rare forms are listed last. A form that I supply isn't marked rare, and comes after the other
   common forms. The order of the rest means nothing.
 - `explain` shows only forms that the rules make, and says if the form is held back or ruled wrong.
+- `add` exits with 1 and saves nothing if the old module has the headword, even with a faulty entry;
+  if the headword isn't the letters a to z, å, ä and ö, with a plus or hyphen only between two
+  letters; if the meaning is blank or has a control character; if the entry fails the checks that
+  the old module's get; or if the rules don't make the headword and my three forms. It names the
+  first misfit, in that order, and what the rules make instead. A rare form fits.
+- The meaning is kept as I typed it. A plus in one of my three forms is ignored.
+- The rules take an added noun's stem from its headword, type and gradation. The old module gets
+  that stem too, and takes the weak one from my genitive. My three forms aren't rulings.
+- Type 18 takes a stem in aa, ee, ii, uu, yy or ää, or in a diphthong that ends in i.
+- A noun is the same noun wherever its pluses are, so rautatie replaces rauta+tie.
+- `list` and `compare` put added nouns last, in the order added, and a replaced one keeps its place.
+- A saved entry is tidied and checked at each use as `add` would do it, and is faulty if `add` would
+  refuse it. It can still be replaced or removed. Of two entries for one word, the last counts.
+- If the old module gains a word that I added, my entry is passed over in silence. It stays in the
+  file until I remove it.
