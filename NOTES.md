@@ -68,7 +68,7 @@
 - The meaning is kept as I typed it. A plus in one of my three forms is ignored.
 - The rules take an added noun's stem from its headword, type and gradation. The old module gets
   that stem too, and takes the weak one from my genitive. My three forms aren't rulings.
-- Type 18 takes a stem in aa, ee, ii, uu, yy or ää, or in a diphthong that ends in i.
+- Type 18 takes a stem in aa, ee, ii, uu, yy, ää, ai, ei, oi or äi.
 - A noun is the same noun wherever its pluses are, so rautatie replaces rauta+tie.
 - `list` and `compare` put added nouns last, in the order added, and a replaced one keeps its place.
 - A saved entry is tidied and checked at each use as `add` would do it, and is faulty if `add` would

@@ -183,7 +183,10 @@ rule In this type, a is either lost or becomes o before the plural I.
 rule In this type, -ojen and -oja are rare (†).
   # -> †# / o <omena> I [Ae] n? _
 rule A long vowel is shortened before the plural I.
-  {vowel} -> 0 / _ [<maa> {long stem}] I
+  [aeouyäö] -> 0 / _ [<maa> {long stem}] I
+  i -> 0 / i _ [<maa> {long stem}] I
+rule A diphthong loses its i before the plural I.
+  i -> 0 / [aeouyäö] _ <maa> I
 rule The first vowel of ie, uo or yö is lost before the plural I.
   [iuy] -> 0 / _ {vowel} <suo> I
 rule After two vowels, H is h.

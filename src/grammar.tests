@@ -1,5 +1,5 @@
 // The expected forms were written by hand, and don't come from the rules or the old module.
-import ./old_module { OldModule }
+import ./old_module { Entry, OldModule }
 import ./rewrite { Rewrite }
 import ./rewrite_model { rewritten }
 import ./slots { Case, Number }
@@ -8,8 +8,18 @@ fn marked(form: Form) -> Text {
   if form.is_rare { "{form.text}†" } else { form.text }
 }
 
+// The dictionary has no noun of type 18 like these, so the old module is made to give their
+// entries.
+fn find(word: Str) -> Noun {
+  if word is "tee" | "voi" | "täi" | "pii" {
+    OldModule.lookup.answer_next(Entry { kotus_type: 18, gradation: "", stem: word, english: "it" })
+  }
+
+  Noun.find(word)
+}
+
 fn forms(word: Str, number: Number, cases: [Case]) -> Text {
-  paradigm = Paradigm.of(Noun.find(word))
+  paradigm = Paradigm.of(find(word))
   cases
     .map(case => paradigm.forms(Slot { case, number }).map(form => marked(form)).join("/"))
     .join(" ")
@@ -44,6 +54,8 @@ test "each type and each gradation has its singular" {
     "omena omenan omenaa omenaan omenana",
     "tekijä tekijän tekijää tekijään tekijänä",
     "pää pään päätä päähän päänä",
+    "tee teen teetä teehen teenä",
+    "voi voin voita voihin voina",
     "tie tien tietä tiehen tienä",
     "uni unen unta uneen unena",
     "meri meren merta mereen merenä",
@@ -83,6 +95,10 @@ test "each type has its plural, with every variant" {
     ("ruoka", "ruokien/ruokain† ruokia ruokiin ruoissa/ruuissa"),
     ("tekijä", "tekijöiden/tekijöitten/tekijäin† tekijöitä tekijöihin tekijöissä"),
     ("puu", "puiden/puitten puita puihin puissa"),
+    ("tee", "teiden/teitten teitä teihin teissä"),
+    ("voi", "voiden/voitten voita voihin voissa"),
+    ("täi", "täiden/täitten täitä täihin täissä"),
+    ("pii", "piiden/piitten piitä piihin piissä"),
     ("yö", "öiden/öitten öitä öihin öissä"),
     ("tie", "teiden/teitten teitä teihin teissä"),
     ("meri", "merten/merien meriä meriin merissä"),
@@ -304,6 +320,8 @@ const worked_steps = """
   omena    omena+IA                  omen+IA          either lost or becomes o
   omena    omeno+IA                  omeno+IA†        -oja are rare
   maa      maa+ItA                   ma+ItA           long vowel is shortened
+  pii      pii+ItA                   pi+ItA           long vowel is shortened
+  voi      voi+ItA                   vo+ItA           diphthong loses its i
   suo      suo+ItA                   so+ItA           first vowel of ie, uo or yö is lost
   talo     talo+IHin                 talo+Ihin        H is h
   ovi      ov+IHin                   ov+Iin           H is left out
@@ -322,7 +340,7 @@ const worked_steps = """
 
 // Returns the reasons that the noun's explanations give for this step.
 fn reasons_for(word: Str, before: Str, after: Str) -> Set<Text> {
-  paradigm = Paradigm.of(Noun.find(word))
+  paradigm = Paradigm.of(find(word))
   var reasons = Set<Text>()
   for slot in Slot.all() {
     for form in paradigm.forms(slot) {

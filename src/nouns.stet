@@ -7,27 +7,27 @@ pub const letters = "abcdefghijklmnopqrstuvwxyzåäö"
 // The inflection types that the rules cover, with the model words and numbers of the Institute for
 // the Languages of Finland (Kotus). `tail` is how many letters of the stem follow the consonants
 // that alternate, for a type that can have gradation.
-pub table NounType | kotus: Int | model: Str | stem_ends: Str   | tail: Size? {
-  valo             | 1          | "valo"     | "o u y ö"        | 1
-  palvelu          | 2          | "palvelu"  | "o u y ö"        | none
-  valtio           | 3          | "valtio"   | "io iö eo eö"    | none
-  risti            | 5          | "risti"    | "i"              | 1
-  paperi           | 6          | "paperi"   | "i"              | none
-  ovi              | 7          | "ovi"      | "e"              | 1
-  kala             | 9          | "kala"     | "a"              | 1
-  koira            | 10         | "koira"    | "a ä"            | 1
-  omena            | 11         | "omena"    | "a"              | none
-  kulkija          | 12         | "kulkija"  | "a ä"            | none
-  maa              | 18         | "maa"      | "aa ii uu yy ää" | none
-  suo              | 19         | "suo"      | "ie uo yö"       | none
-  uni              | 24         | "uni"      | "e"              | none
-  pieni            | 26         | "pieni"    | "e"              | none
-  kasi             | 27         | "käsi"     | "te"             | 1
-  kytkin           | 33         | "kytkin"   | "me"             | 3
-  nainen           | 38         | "nainen"   | "se"             | none
-  vastaus          | 39         | "vastaus"  | "kse"            | none
-  vieras           | 41         | "vieras"   | "aa ee ii ää"    | 2
-  hame             | 48         | "hame"     | "ee"             | 2
+pub table NounType | kotus: Int | model: Str | stem_ends: Str                  | tail: Size? {
+  valo             | 1          | "valo"     | "o u y ö"                       | 1
+  palvelu          | 2          | "palvelu"  | "o u y ö"                       | none
+  valtio           | 3          | "valtio"   | "io iö eo eö"                   | none
+  risti            | 5          | "risti"    | "i"                             | 1
+  paperi           | 6          | "paperi"   | "i"                             | none
+  ovi              | 7          | "ovi"      | "e"                             | 1
+  kala             | 9          | "kala"     | "a"                             | 1
+  koira            | 10         | "koira"    | "a ä"                           | 1
+  omena            | 11         | "omena"    | "a"                             | none
+  kulkija          | 12         | "kulkija"  | "a ä"                           | none
+  maa              | 18         | "maa"      | "aa ee ii uu yy ää ai ei oi äi" | none
+  suo              | 19         | "suo"      | "ie uo yö"                      | none
+  uni              | 24         | "uni"      | "e"                             | none
+  pieni            | 26         | "pieni"    | "e"                             | none
+  kasi             | 27         | "käsi"     | "te"                            | 1
+  kytkin           | 33         | "kytkin"   | "me"                            | 3
+  nainen           | 38         | "nainen"   | "se"                            | none
+  vastaus          | 39         | "vastaus"  | "kse"                           | none
+  vieras           | 41         | "vieras"   | "aa ee ii ää"                   | 2
+  hame             | 48         | "hame"     | "ee"                            | 2
 }
 
 // Kotus's kinds of consonant gradation. The weak grades are in the rules.
