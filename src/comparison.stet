@@ -1,6 +1,7 @@
 // Sets the rules' forms beside the old module's.
+import ./added_nouns { AddedNoun }
 import ./grammar { Form, Paradigm }
-import ./nouns { Noun, Refusal }
+import ./nouns { Noun }
 import ./old_module { OldModule }
 import ./slots { Slot }
 
@@ -29,43 +30,59 @@ pub type Compared { pub readonly paradigm: Paradigm, pub readonly cells: List<Ce
   claim @paradigm == Paradigm.of(@paradigm.noun)
   claim every cell in @cells { cell.by_rules == @paradigm.forms(cell.slot) }
 
-// The old module was asked for this slot of the word, and its side of the cell is its whole answer.
-pub spec fn Cell.has_old_forms_of(self, word: Str) -> Bool {
-  any OldModule.inflect(asked, case, is_plural) returned given {
-    asked == word
+// The old module was asked for this slot of the noun, and its side of the cell is its whole answer.
+pub spec fn Cell.has_old_forms_of(self, noun: Noun) -> Bool {
+  any OldModule.inflect(asked, case, is_plural, lent) returned given {
+    asked == noun.word
+      and lent == noun.lent_entry()
       and case == @slot.case.name
       and is_plural == (@slot.number == :plural)
       and @by_old_module == given.map(form => nouns.normalize(form))
   }
 }
 
-pub fn Compared.of(word: Str) -> Compared {
+pub fn Compared.of(word: Str, added: [AddedNoun] = []) -> Compared {
   claim if succeeds {
-    result.paradigm.noun.word == word and result.paradigm.noun.was_looked_up()
+    result.paradigm.noun.word == word and result.paradigm.noun.was_looked_up(added)
   }
 
   // No dispute is hidden by losing one of the old module's forms, or by adding one to them.
   claim if succeeds {
-    every cell in result.cells { cell.has_old_forms_of(word) }
+    every cell in result.cells { cell.has_old_forms_of(result.paradigm.noun) }
   }
 
-  paradigm = Paradigm.of(Noun.find(word))
+  paradigm = Paradigm.of(Noun.find(word, added))
+  if paradigm.noun.added is some(own) and first_misfit(paradigm, own) is some(why) {
+    fail paradigm.noun.refusal(why)
+  }
 
   // Both sides would inflect a wrong stem or type in the same wrong way. This catches one that
   // changes the basic form, but not a type that differs only elsewhere, such as 10 in place of 9.
   basic_forms = paradigm.forms(Slot { case: :nominative, number: :singular }).map(form => form.text)
   if basic_forms != [word] {
-    fail Refusal.faulty("its stem and type make the basic form {basic_forms.join(" or ")}")
+    fail paradigm.noun.refusal("its stem and type make the basic form {basic_forms.join(" or ")}")
   }
 
   cells = compare_slots(paradigm, Slot.all())
   Compared { paradigm, cells }
 }
 
+// Names the first of the teacher's forms that the rules don't make, and what they make instead.
+fn first_misfit(paradigm: Paradigm, own: AddedNoun) -> Text? {
+  for (slot, given) in own.given_forms() {
+    made = paradigm.forms(slot).map(form => form.text)
+    if not made.has(given) {
+      return "the rules make the {slot.name()} {made.join(" or ")}, not {given}"
+    }
+  }
+
+  none
+}
+
 fn compare_slots(paradigm: Paradigm, slots: [Slot]) -> List<Cell> {
   claim if succeeds {
     result.map(cell => cell.slot) == slots and every cell in result {
-      cell.by_rules == paradigm.forms(cell.slot) and cell.has_old_forms_of(paradigm.noun.word)
+      cell.by_rules == paradigm.forms(cell.slot) and cell.has_old_forms_of(paradigm.noun)
     }
   }
 
@@ -79,12 +96,13 @@ fn compare_slot(paradigm: Paradigm, slot: Slot) -> Cell {
   claim if succeeds {
     result.slot == slot
       and result.by_rules == paradigm.forms(slot)
-      and result.has_old_forms_of(paradigm.noun.word)
+      and result.has_old_forms_of(paradigm.noun)
   }
 
+  noun = paradigm.noun
   is_plural = slot.number is :plural
-  given = OldModule.inflect(paradigm.noun.word, slot.case.name, is_plural) catch e {
-    fail Refusal.faulty("it can't be inflected in the {slot.name()}: {e.message}")
+  given = OldModule.inflect(noun.word, slot.case.name, is_plural, noun.lent_entry()) catch e {
+    fail noun.refusal("it can't be inflected in the {slot.name()}: {e.message}")
   }
 
   // The forms are spelled as a typed one would be, or the teacher could never rule on them.

@@ -1,4 +1,4 @@
-import ./fakes { BrokenModule }
+import ./fakes { BrokenModule, added_noun }
 import ./old_module { Entry }
 
 test "the two sides differ only where the old module takes a known shortcut" {
@@ -71,7 +71,7 @@ test "every form of the real old module reaches its cell unchanged" {
   for word in OldModule.headwords() {
     for cell in Compared.of(word).cells {
       expect cell.by_old_module
-        == OldModule.inflect(word, cell.slot.case.name, cell.slot.number is :plural)
+        == OldModule.inflect(word, cell.slot.case.name, cell.slot.number is :plural, none)
     }
   }
 }
@@ -79,4 +79,102 @@ test "every form of the real old module reaches its cell unchanged" {
 test "an empty answer from the old module is a dispute" {
   OldModule.inflect.answer_next([])
   expect Compared.of("talo").cells[0].disputed() == ["talo"]
+}
+
+const town = "kaupunki kaupungin kaupunkia kaupunkeja 5 G"
+
+fn disputes_of(line: Str) -> List<Text> {
+  own = added_noun(line)
+  Compared.of(own.word(), [own]).cells.flat_map(cell => cell.disputed())
+}
+
+test "both sides inflect an added noun of each type alike, from a textbook's forms" {
+  for line in [
+    town,
+    "hattu hatun hattua hattuja 1 C",
+    "luku luvun lukua lukuja 1 M",
+    "numero numeron numeroa numeroita 2",
+    "radio radion radiota radioita 3",
+    "banaani banaanin banaania banaaneja 6",
+    "lahti lahden lahtea lahtia 7 F",
+    "kana kanan kanaa kanoja 9",
+    "sukka sukan sukkaa sukkia 10 A",
+    "peruna perunan perunaa perunoita 12",
+    "tee teen teetä teitä 18",
+    "voi voin voita voita 18",
+    "vyö vyön vyötä vöitä 19",
+    "tuli tulen tulta tulia 24",
+    "sieni sienen sientä sieniä 26",
+    "susi suden sutta susia 27 F",
+    "poljin polkimen poljinta polkimia 33 L",
+    "suomalainen suomalaisen suomalaista suomalaisia 38",
+    "kerros kerroksen kerrosta kerroksia 39",
+    "Tehdas TEHTAAN tehdasta tehtaita 41 f",
+    "kone koneen konetta koneita 48",
+    "pyyhe pyyhkeen pyyhettä pyyhkeitä 48 D",
+  ] {
+    expect disputes_of(line).is_empty()
+  }
+}
+
+test "a rare form fits, and is disputed as usual" {
+  expect disputes_of("sikala sikalan sikalaa sikaloja† 11") == ["sikalojen", "sikaloja"]
+}
+
+test "the old module takes the weak stem from the genitive" {
+  expect disputes_of("vaaka vaa'an vaakaa vaakoja 9 D").first_items(2) == ["vaaoissa", "vaa'oissa"]
+}
+
+fn fault(own: AddedNoun) -> Text {
+  _ = Compared.of(own.word(), [own]) catch :faulty_addition(why) { return why }
+  "valid"
+}
+
+test "the first misfit is named, with what the rules make instead" {
+  for (line, why) in [
+    ("susi suten sutaa sutia 27", "nominative singular suti, not susi"),
+    ("nalle nallen nallea nalleja 7", "nominative singular nalli, not nalle"),
+    ("kaupunki kaupungin kaupunkea kaupunkia 5", "genitive singular kaupunkin, not kaupungin"),
+    ("kone konen konetta koneita 48", "genitive singular koneen, not konen"),
+    ("tehdas tehdaan tehdasta tehdaita 41 F", "genitive singular tehtaan, not tehdaan"),
+    ("lapsi lapsen lasta lapseja 7", "partitive singular lapsea, not lasta"),
+    ("kana kanan kanaa kanoja 10", "partitive plural kania, not kanoja"),
+    ("numero numeron numeroa numeroa 2", "partitive plural numeroja or numeroita, not numeroa"),
+  ] {
+    expect fault(added_noun(line)) == "the rules make the {why}"
+  }
+}
+
+test "an added entry gets the dictionary's checks, and some of its own" {
+  own = added_noun(town)
+  expect fault(AddedNoun { ..own, kotus_type: 42 }) == "the rules don't cover type 42"
+  expect fault(AddedNoun { ..own, kotus_type: 9 }) == "a stem of type 9 has to end in one of: a"
+  expect fault(AddedNoun { ..own, gradation: "GG" }) == "there's no gradation GG"
+  expect fault(AddedNoun { ..own, gradation: "F" }) == "the stem has no t for gradation F"
+  expect fault(AddedNoun { ..own, meaning: each("", " \u{a0}") }) == "it has no meaning"
+  expect fault(AddedNoun { ..own, meaning: each("town\n", "a\tb", "\u{1b}[0m", "\u{85}") })
+    == "the meaning has a control character"
+  expect fault(AddedNoun { ..own, headword: each("", "šakki", "iso kaupunki", "kau'punki", "2") })
+    .starts_with("the headword has to be")
+  expect fault(added_noun("a an aa iä 10")).starts_with("it can't be inflected")
+}
+
+test "the old module's entry wins, even if it's faulty" {
+  own = added_noun("kala kalan kalaa kalia 10")
+  expect Compared.of("kala", [own]) == Compared.of("kala")
+  OldModule.lookup.answer_next(Entry {
+    kotus_type: 4,
+    gradation: "",
+    stem: "kala",
+    english: "fish",
+  })
+
+  expect Compared.of("kala", [own]) fails :faulty("the rules don't cover type 4")
+}
+
+test "the old module's dictionary doesn't gain an added noun" {
+  before = OldModule.headwords()
+  _ = Compared.of("kaupunki", [added_noun(town)])
+  expect OldModule.headwords() == before
+  expect Compared.of("kaupunki") fails :unknown
 }

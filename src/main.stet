@@ -35,8 +35,9 @@ claim before sheets.save(_, _, chosen) {
 }
 
 spec fn is_fair(exercise: Exercise, ruled: Rulings) -> Bool {
-  any OldModule.inflect(word, case, is_plural) returned given {
+  any OldModule.inflect(word, case, is_plural, lent) returned given {
     word == exercise.noun.word
+      and lent == exercise.noun.lent_entry()
       and case == exercise.slot.case.name
       and is_plural == (exercise.slot.number == :plural)
       and exercise.answer.is_fair(
@@ -131,7 +132,7 @@ fn find_all(words: [Text]) -> Found {
   }
 
   claim every each in result.nouns {
-    every cell in each.cells { cell.has_old_forms_of(each.paradigm.noun.word) }
+    every cell in each.cells { cell.has_old_forms_of(each.paradigm.noun) }
   }
 
   var found = Found { nouns: [], is_complete: true }

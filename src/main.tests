@@ -630,8 +630,9 @@ fn old_answers(words: [Text]) -> Answers {
   var answers = Answers()
   for word in words {
     for case in Case.all {
-      answers["{word} {case.name} singular"] = OldModule.inflect(word, case.name, false).sorted()
-      answers["{word} {case.name} plural"] = OldModule.inflect(word, case.name, true).sorted()
+      answers["{word} {case.name} singular"] =
+        OldModule.inflect(word, case.name, false, none).sorted()
+      answers["{word} {case.name} plural"] = OldModule.inflect(word, case.name, true, none).sorted()
     }
   }
 

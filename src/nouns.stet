@@ -1,6 +1,7 @@
-// Looks a noun up in the old module's dictionary, and validates its entry.
+// Looks a noun up in the old module's dictionary and the teacher's nouns, and validates its entry.
 import unicode
-import ./old_module { Entry, OldModule }
+import ./added_nouns { AddedNoun }
+import ./old_module { Entry, LentEntry, OldModule }
 
 pub const letters = "abcdefghijklmnopqrstuvwxyzåäö"
 
@@ -30,21 +31,22 @@ pub table NounType | kotus: Int | model: Str | stem_ends: Str                  |
   hame             | 48         | "hame"     | "ee"                            | 2
 }
 
-// Kotus's kinds of consonant gradation. The weak grades are in the rules.
-pub table Gradation | letter: Str | strong: Str {
-  kk_k              | "A"         | "kk"
-  pp_p              | "B"         | "pp"
-  tt_t              | "C"         | "tt"
-  k_lost            | "D"         | "k"
-  p_v               | "E"         | "p"
-  t_d               | "F"         | "t"
-  nk_ng             | "G"         | "nk"
-  mp_mm             | "H"         | "mp"
-  lt_ll             | "I"         | "lt"
-  nt_nn             | "J"         | "nt"
-  rt_rr             | "K"         | "rt"
-  k_j               | "L"         | "k"
-  k_v               | "M"         | "k"
+// Kotus's kinds of consonant gradation. Only the rules weaken a stem. `weak` is here for finding
+// the stem of a headword that has the weak grade.
+pub table Gradation | letter: Str | strong: Str | weak: Str {
+  kk_k              | "A"         | "kk"        | "k"
+  pp_p              | "B"         | "pp"        | "p"
+  tt_t              | "C"         | "tt"        | "t"
+  k_lost            | "D"         | "k"         | ""
+  p_v               | "E"         | "p"         | "v"
+  t_d               | "F"         | "t"         | "d"
+  nk_ng             | "G"         | "nk"        | "ng"
+  mp_mm             | "H"         | "mp"        | "mm"
+  lt_ll             | "I"         | "lt"        | "ll"
+  nt_nn             | "J"         | "nt"        | "nn"
+  rt_rr             | "K"         | "rt"        | "rr"
+  k_j               | "L"         | "k"         | "j"
+  k_v               | "M"         | "k"         | "v"
 }
 
 // A stem's gradation, and how many of its letters come before the consonants that alternate.
@@ -57,15 +59,22 @@ pub type Noun {
   pub readonly kind: NounType,
   pub readonly stem: Text,
   pub readonly alternation: Alternation?,
+  pub readonly added: AddedNoun? = none,  // what the teacher gave, if it's one of hers
 }
 
-pub type Refusal = unknown | faulty(why: Text)
+pub type Refusal = unknown | faulty(why: Text) | faulty_addition(why: Text)
 
 pub fn Refusal.message(self, word: Str) -> Text {
   match self {
     :unknown => "{word}: unknown noun"
     :faulty(why) => "{word}: faulty entry in the old module: {why}"
+    :faulty_addition(why) => "{word}: faulty entry that you added: {why}"
   }
+}
+
+// Blames a fault on the entry that the noun came from.
+pub fn Noun.refusal(self, why: Str) -> Refusal {
+  if @added is none { :faulty(why) } else { :faulty_addition(why) }
 }
 
 // Returns a word as the dictionary would spell it. Some keyboards type ä as two characters, or
@@ -74,11 +83,13 @@ pub fn normalize(typed: Str) -> Text {
   unicode.nfc(unicode.lower(unicode.trim(typed.replace("†", "")))).replace("’", "'")
 }
 
+pub fn is_letters(text: Str) -> Bool {
+  not text.is_empty() and text.chars.all(letter => letters.chars.has(letter))
+}
+
 // A word is Finnish letters, with an apostrophe or a hyphen only between two of them.
 pub fn is_word(text: Str) -> Bool {
-  text.replace("'", "-")
-    .split('-')
-    .all(part => not part.is_empty() and part.chars.all(letter => letters.chars.has(letter)))
+  text.replace("'", "-").split('-').all(part => is_letters(part))
 }
 
 // The noun has the entry's stem, type, gradation and meaning.
@@ -92,28 +103,50 @@ pub spec fn Noun.is_from(self, entry: Entry) -> Bool {
     }
 }
 
-// The old module was asked for the noun's word, and the noun is from the entry that it gave.
-pub spec fn Noun.was_looked_up(self) -> Bool {
+// The old module was asked for the noun's word, and the noun is from the entry that it gave. Only
+// if it had none is the noun from the teacher's entry for that word.
+pub spec fn Noun.was_looked_up(self, added: [AddedNoun]) -> Bool {
   any OldModule.lookup(word) returned found {
-    word == @word and found is some(entry) and @is_from(entry)
+    word == @word and match found {
+      some(entry) => @added is none and @is_from(entry)
+      none => @added is some(own) and own == added_entry(added, @word) and @is_from(own.entry())
+    }
   }
 }
 
-pub fn Noun.find(word: Str) -> Noun {
-  // A noun is never guessed at: it's the word that was asked for, as the dictionary has it.
-  claim if succeeds { result.word == word and result.was_looked_up() }
+// Returns the teacher's entry for this word. A file that was edited may have several.
+pub fn added_entry(added: [AddedNoun], word: Str) -> AddedNoun? {
+  added.last_where(each => each.word() == word)
+}
+
+pub fn Noun.find(word: Str, added: [AddedNoun] = []) -> Noun {
+  // A noun is never guessed at: it's the word that was asked for, as its entry has it.
+  claim if succeeds { result.word == word and result.was_looked_up(added) }
   claim OldModule.lookup.calls.size == 1
 
-  // A word is called unknown exactly when the dictionary lacks it.
-  claim (fails :unknown) == (OldModule.lookup(word: word) returned none)
+  // A word is called unknown exactly when the dictionary lacks it and the teacher hasn't added it.
+  claim (fails :unknown)
+    == (OldModule.lookup(word: word) returned none and added.all(each => each.word() != word))
 
   found = OldModule.lookup(word) catch e { fail Refusal.faulty(e.message) }
-  entry = found else fail Refusal.unknown
-  validate(word, entry)
+  if found is some(entry) { return validate(word, entry) }
+
+  own = added_entry(added, word) else fail Refusal.unknown
+  if own.fault() is some(why) { fail Refusal.faulty_addition(why) }
+  noun = validate(word, own.entry()) catch :faulty(why) { fail Refusal.faulty_addition(why) }
+  Noun { ..noun, added: own }
+}
+
+// Returns what the old module needs in order to inflect a noun that isn't in its dictionary.
+pub fn Noun.lent_entry(self) -> LentEntry? {
+  own = try @added
+  LentEntry { entry: own.entry(), weak_stem: own.weak_stem() }
 }
 
 fn validate(word: Str, entry: Entry) -> Noun {
-  claim if succeeds { result.word == word and result.is_from(entry) }
+  claim if succeeds {
+    result.word == word and result.is_from(entry) and result.added is none
+  }
 
   kind = NounType.all.first_where(each => each.kotus == entry.kotus_type)
     else fail Refusal.faulty("the rules don't cover type {entry.kotus_type}")

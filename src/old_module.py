@@ -3,6 +3,10 @@
 An exception is reported as a fault of one noun, where a result that doesn't fit the port would end
 the program. So everything is checked before it's returned.
 """
+import functools
+import importlib.util
+import threading
+
 import taivutus
 from stet import Entry
 
@@ -41,5 +45,29 @@ def lookup(word):
     )
 
 
-def inflect(word, case, is_plural):
-    return [_text(form, "a form") for form in taivutus.inflect(word, case, is_plural)]
+@functools.cache
+def _spare_module():
+    """Returns a second copy of the old module, so that the real one's dictionary never changes."""
+    spare = importlib.util.module_from_spec(taivutus.__spec__)
+    taivutus.__spec__.loader.exec_module(spare)
+    return spare
+
+
+_spare_lock = threading.Lock()
+
+
+def _inflect_lent(word, case, is_plural, lent):
+    entry = lent.entry
+    row = (entry.kotus_type, entry.gradation, entry.stem, lent.weak_stem, entry.english)
+    with _spare_lock:
+        spare = _spare_module()
+        spare.STEMS = {word: row}
+        return spare.inflect(word, case, is_plural)
+
+
+def inflect(word, case, is_plural, lent):
+    if lent is None:
+        forms = taivutus.inflect(word, case, is_plural)
+    else:
+        forms = _inflect_lent(word, case, is_plural, lent)
+    return [_text(form, "a form") for form in forms]

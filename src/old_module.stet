@@ -4,8 +4,12 @@ import glue
 // A dictionary entry as the old module has it. Nothing in it has been checked.
 pub data Entry { kotus_type: Int, gradation: Text, stem: Text, english: Text }
 
+// An entry that stands in for the whole dictionary during one call.
+pub data LentEntry { entry: Entry, weak_stem: Text }
+
 pub port OldModule {
   headwords() readonly -> List<Text>
   lookup(word: Str) readonly -> Entry? fails glue.LibraryError
-  inflect(word: Str, case: Str, is_plural: Bool) readonly -> List<Text> fails glue.LibraryError
+  inflect(word: Str, case: Str, is_plural: Bool, lent: LentEntry?) readonly -> List<Text>
+    fails glue.LibraryError
 }

@@ -1,0 +1,87 @@
+// The nouns that the teacher adds, and how a headword gives its stem.
+import ./nouns { Gradation, NounType }
+import ./old_module { Entry }
+import ./slots { Slot }
+
+// What she gave for one noun. It may have been edited by hand, so nothing in it is trusted.
+pub data AddedNoun {
+  headword: Text,
+  genitive: Text,
+  partitive: Text,
+  partitive_plural: Text,
+  kotus_type: Int,
+  gradation: Text,
+  meaning: Text,
+}
+
+// Returns the word that the noun is known by.
+pub fn AddedNoun.word(self) -> Text { nouns.normalize(@headword) }
+
+// Returns the forms that the rules have to make, beginning with the headword.
+pub fn AddedNoun.given_forms(self) -> List<(Slot, Text)> {
+  [
+    (Slot { case: :nominative, number: :singular }, @word()),
+    (Slot { case: :genitive, number: :singular }, nouns.normalize(@genitive)),
+    (Slot { case: :partitive, number: :singular }, nouns.normalize(@partitive)),
+    (Slot { case: :partitive, number: :plural }, nouns.normalize(@partitive_plural)),
+  ]
+}
+
+// Says what's wrong with the headword or the meaning, beyond what every entry is checked for.
+pub fn AddedNoun.fault(self) -> Text? {
+  if not nouns.is_letters(@word()) {
+    return "the headword has to be of the letters a to z, å, ä and ö"
+  }
+
+  if @meaning.has_controls() { "the meaning has a control character" } else { none }
+}
+
+// Returns the entry that the old module would have for it, which is still to be checked.
+pub fn AddedNoun.entry(self) -> Entry {
+  letter = @gradation.upper_ascii()
+  var stem = @word()
+  if NounType.all.first_where(each => each.kotus == @kotus_type) is some(kind) {
+    stem = vowel_stem(stem, kind)
+    if Gradation.all.first_where(each => each.letter == letter) is some(gradation) {
+      stem = strong_stem(stem, kind, gradation)
+    }
+  }
+
+  Entry { kotus_type: @kotus_type, gradation: letter, stem, english: @meaning }
+}
+
+// Returns the stem that her genitive has.
+pub fn AddedNoun.weak_stem(self) -> Text { nouns.normalize(@genitive).trim_suffix("n") }
+
+// The stem comes from the headword, so that a slip in one of her forms is blamed on that form. It's
+// only a proposal: the noun is refused unless the rules then make the headword from it.
+fn vowel_stem(word: Str, kind: NounType) -> Text {
+  match kind {
+    :valo | :palvelu | :valtio | :risti | :paperi | :kala | :koira | :omena | :kulkija => word
+    :maa | :suo => word
+    :ovi | :uni | :pieni => replace_end(word, "i", "e")
+    :kasi => replace_end(word, "si", "te")
+    :kytkin => replace_end(word, "n", "me")
+    :nainen => replace_end(word, "nen", "se")
+    :vastaus => replace_end(word, "s", "kse")
+    :vieras => lengthened(word.trim_suffix("s"))
+    :hame => lengthened(word)
+  }
+}
+
+// In three types the headword has the weak grade, as in tehdas and tehtaan.
+fn strong_stem(stem: Str, kind: NounType, gradation: Gradation) -> Text {
+  if kind is not :kytkin | :vieras | :hame { return stem }
+  tail = last_letters(stem, kind.tail else panic("these types can have gradation"))
+  replace_end(stem, "{gradation.weak}{tail}", "{gradation.strong}{tail}")
+}
+
+fn replace_end(word: Str, end: Str, new_end: Str) -> Text {
+  if word.strip_suffix(end) is some(start) { "{start}{new_end}" } else { word }
+}
+
+fn lengthened(word: Str) -> Text { "{word}{last_letters(word, 1)}" }
+
+fn last_letters(word: Str, count: Size) -> Text {
+  word.char_list().last_items(count).map(letter => "{letter}").join("")
+}

@@ -1,0 +1,39 @@
+import ./old_module { OldModule }
+
+// Returns what the teacher would give for a noun of the dictionary.
+fn as_added(word: Str) -> AddedNoun {
+  entry = OldModule.lookup(word) else panic("it's a headword")
+  AddedNoun {
+    headword: word,
+    genitive: "",
+    partitive: "",
+    partitive_plural: "",
+    kotus_type: entry.kotus_type,
+    gradation: entry.gradation,
+    meaning: entry.english,
+  }
+}
+
+test "each headword of the dictionary gives the stem that the dictionary has" {
+  for word in OldModule.headwords() { expect as_added(word).entry() == OldModule.lookup(word) }
+}
+
+test "a weak grade in the headword is strong in the stem" {
+  for (headword, kotus_type, gradation, stem) in [
+    ("rakas", 41, "A", "rakkaa"),
+    ("saapas", 41, "B", "saappaa"),
+    ("ratas", 41, "C", "rattaa"),
+    ("ies", 41, "D", "ikee"),
+    ("pyyhin", 33, "D", "pyyhkime"),
+    ("tarve", 48, "E", "tarpee"),
+    ("ydin", 33, "F", "ytime"),
+    ("kuningas", 41, "G", "kuninkaa"),
+    ("lammas", 41, "H", "lampaa"),
+    ("sivellin", 33, "I", "siveltime"),
+    ("liikenne", 48, "J", "liikentee"),
+    ("porras", 41, "K", "portaa"),
+    ("hylje", 48, "l", "hylkee"),
+  ] {
+    expect AddedNoun { ..as_added("talo"), headword, kotus_type, gradation }.entry().stem == stem
+  }
+}
