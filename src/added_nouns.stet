@@ -1,6 +1,6 @@
 // The nouns that the teacher adds, and how a headword gives its stem.
 import ./nouns { Gradation, NounType }
-import ./old_module { Entry }
+import ./old_module { Entry, LentEntry }
 import ./slots { Slot }
 
 // What she gave for one noun. It may have been edited by hand, so nothing in it is trusted.
@@ -14,32 +14,45 @@ pub data AddedNoun {
   meaning: Text,
 }
 
+// A plus only marks where a compound's part begins, and isn't part of the word.
+fn spelled(typed: Str) -> Text { nouns.normalize(typed.replace("+", "")) }
+
 // Returns the word that the noun is known by.
-pub fn AddedNoun.word(self) -> Text { nouns.normalize(@headword) }
+pub fn AddedNoun.word(self) -> Text { spelled(@headword) }
+
+fn AddedNoun.parts(self) -> List<Text> {
+  nouns.normalize(@headword).replace("+", "-").split('-').map(part => "{part}")
+}
+
+// Returns the part that's inflected, such as tie in rauta+tie.
+fn AddedNoun.last_part(self) -> Text { @parts().last() else panic("any text has a part") }
+
+// Returns what comes before the last part in every form, such as rauta or linja-.
+pub fn AddedNoun.prefix(self) -> Text { @word().trim_suffix(@last_part()) }
 
 // Returns the forms that the rules have to make, beginning with the headword.
 pub fn AddedNoun.given_forms(self) -> List<(Slot, Text)> {
   [
     (Slot { case: :nominative, number: :singular }, @word()),
-    (Slot { case: :genitive, number: :singular }, nouns.normalize(@genitive)),
-    (Slot { case: :partitive, number: :singular }, nouns.normalize(@partitive)),
-    (Slot { case: :partitive, number: :plural }, nouns.normalize(@partitive_plural)),
+    (Slot { case: :genitive, number: :singular }, spelled(@genitive)),
+    (Slot { case: :partitive, number: :singular }, spelled(@partitive)),
+    (Slot { case: :partitive, number: :plural }, spelled(@partitive_plural)),
   ]
 }
 
 // Says what's wrong with the headword or the meaning, beyond what every entry is checked for.
 pub fn AddedNoun.fault(self) -> Text? {
-  if not nouns.is_letters(@word()) {
-    return "the headword has to be of the letters a to z, å, ä and ö"
+  if not @parts().all(part => nouns.is_letters(part)) {
+    return "the headword has to be of a to z, å, ä and ö, with + or - only between two letters"
   }
 
   if @meaning.has_controls() { "the meaning has a control character" } else { none }
 }
 
-// Returns the entry that the old module would have for it, which is still to be checked.
+// Returns the entry that the old module would have for the last part, which is still to be checked.
 pub fn AddedNoun.entry(self) -> Entry {
   letter = @gradation.upper_ascii()
-  var stem = @word()
+  var stem = @last_part()
   if NounType.all.first_where(each => each.kotus == @kotus_type) is some(kind) {
     stem = vowel_stem(stem, kind)
     if Gradation.all.first_where(each => each.letter == letter) is some(gradation) {
@@ -50,8 +63,12 @@ pub fn AddedNoun.entry(self) -> Entry {
   Entry { kotus_type: @kotus_type, gradation: letter, stem, english: @meaning }
 }
 
-// Returns the stem that her genitive has.
-pub fn AddedNoun.weak_stem(self) -> Text { nouns.normalize(@genitive).trim_suffix("n") }
+// Returns what the old module needs in order to inflect the noun. The weak stem is her genitive's.
+pub fn AddedNoun.lent_entry(self) -> LentEntry {
+  prefix = @prefix()
+  weak_stem = spelled(@genitive).trim_prefix(prefix).trim_suffix("n")
+  LentEntry { prefix, entry: @entry(), weak_stem }
+}
 
 // The stem comes from the headword, so that a slip in one of her forms is blamed on that form. It's
 // only a proposal: the noun is refused unless the rules then make the headword from it.

@@ -1,5 +1,6 @@
 import ./fakes { BrokenModule, added_noun }
 import ./old_module { Entry }
+import ./slots { Case, Number }
 
 test "the two sides differ only where the old module takes a known shortcut" {
   var disputes = List<Text>()
@@ -177,4 +178,40 @@ test "the old module's dictionary doesn't gain an added noun" {
   _ = Compared.of("kaupunki", [added_noun(town)])
   expect OldModule.headwords() == before
   expect Compared.of("kaupunki") fails :unknown
+}
+
+test "on both sides, a compound's forms are its last part's, with the rest before them" {
+  set_time_limit(120s)
+  (typed, prefix) = each(("Rauta+", "rauta"), ("työ+väen-", "työväen-"), ("a-b+", "a-b"))
+  for word in OldModule.headwords() {
+    alone = Compared.of(word)
+    noun = alone.paradigm.noun
+    given = [(Case.genitive, Number.singular), (:partitive, :singular), (:partitive, :plural)].map(
+      ((case, number)) => prefix + alone.cell(Slot { case, number }).by_rules[0].text
+    )
+    letter = noun.alternation?.gradation.letter else ""
+    own = added_noun("{typed}{word} {given.join(" ")} {noun.kind.kotus} {letter}")
+    for at, cell in Compared.of(prefix + word, [own]).cells {
+      part = alone.cells[at]
+      expect cell.by_rules == part.by_rules.map(form => Form { ..form, text: prefix + form.text })
+
+      // The dictionary has two weak stems for ruoka, and a genitive gives just one.
+      from_genitive = part.by_old_module.filter(form => not form.starts_with("ruu"))
+      expect cell.by_old_module == from_genitive.map(form => prefix + form)
+    }
+  }
+}
+
+test "a compound's mark has to be between two letters" {
+  own = added_noun("rauta+tie rauta+tien rautatietä rautateitä 19")
+  expect fault(own) == "valid"
+  headword = each("+", "+rautatie", "rautatie+", "rauta++tie", "rauta+-tie", "-tie", "rauta +tie")
+  expect fault(AddedNoun { ..own, headword }).starts_with("the headword has to be")
+}
+
+test "a compound's forms have to be whole, and its parts marked" {
+  expect fault(added_noun("rauta+tie tien tietä teitä 19"))
+    == "the rules make the genitive singular rautatien, not tien"
+  expect fault(added_noun("rautatie rautatien rautatietä rautateitä 19"))
+    == "the rules make the partitive singular rautatieta, not rautatietä"
 }

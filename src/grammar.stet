@@ -58,9 +58,11 @@ fn input_for(noun: Noun, slot: Slot) -> List<Symbol> {
 // A rare form is correct, but dated or unusual.
 pub data Form { text: Text, is_rare: Bool }
 
-fn form_of(output: [Symbol]) -> Form {
+// The rules never see a compound's prefix, so it can't affect vowel harmony or hide a word's start.
+fn form_of(prefix: Str, output: [Symbol]) -> Form {
   names = output.map(each => finnish.alphabet[each])
-  Form { text: names.filter(name => name is not "#" | "†").join(""), is_rare: names.has("†") }
+  last_part = names.filter(name => name is not "#" | "†").join("")
+  Form { text: "{prefix}{last_part}", is_rare: names.has("†") }
 }
 
 // One transducer that gives all of a noun's forms.
@@ -76,7 +78,8 @@ pub fn Paradigm.of(take noun: Noun) -> Paradigm {
 
 // Returns every form that the rules allow, with the rare ones last.
 pub fn Paradigm.forms(self, slot: Slot) -> List<Form> {
-  forms = @transducer.apply(input_for(@noun, slot)).map(output => form_of(output))
+  prefix = @noun.prefix()
+  forms = @transducer.apply(input_for(@noun, slot)).map(output => form_of(prefix, output))
   forms.sorted_by(form => form.is_rare)
 }
 
@@ -124,6 +127,8 @@ pub fn derive(noun: Noun, slot: Slot, form: Str) -> Derivation? {
     for rule in stage.rules { drafts = drafts.flat_map(draft => draft.after(stage, rule)) }
   }
 
-  finished = try drafts.first_where(draft => form_of(draft.symbols).text == form)
-  Derivation { start: show(input), changes: finished.changes }
+  prefix = noun.prefix()
+  finished = try drafts.first_where(draft => form_of(prefix, draft.symbols).text == form)
+  changes = finished.changes.map(change => Change { ..change, result: "{prefix}{change.result}" })
+  Derivation { start: "{prefix}{show(input)}", changes }
 }

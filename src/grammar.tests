@@ -1,4 +1,5 @@
 // The expected forms were written by hand, and don't come from the rules or the old module.
+import ./fakes { added_noun }
 import ./old_module { Entry, OldModule }
 import ./rewrite { Rewrite }
 import ./rewrite_model { rewritten }
@@ -147,6 +148,17 @@ test "a derivation has each change in turn" {
 test "a derivation follows the variant that was asked for" {
   expect steps("ruoka", :genitive, :singular, "ruoan") == "ruoka+n ruo°a+n ruo°an ruoan"
   expect steps("ruoka", :genitive, :singular, "ruuan") == "ruoka+n ruo°a+n ruu°a+n ruu°an ruuan"
+}
+
+test "a compound's derivation has the whole word at every step" {
+  noun =
+    Noun.find("koulupoika", [added_noun("koulu+poika koulupojan koulupoikaa koulupoikia 10 D")])
+  genitive = Slot { case: :genitive, number: :singular }
+  derivation = derive(noun, genitive, "koulupojan") else panic("the rules make it")
+  expect derivation.start == "koulupoika+singular+genitive"
+  expect derivation.changes.map(change => change.result)
+    == ["koulupoika+n", "koulupoja+n", "koulupojan"]
+  expect derive(noun, genitive, "pojan") is none
 }
 
 test "the rules in turn reach every form that their composition gives" {

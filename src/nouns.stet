@@ -137,11 +137,11 @@ pub fn Noun.find(word: Str, added: [AddedNoun] = []) -> Noun {
   Noun { ..noun, added: own }
 }
 
-// Returns what the old module needs in order to inflect a noun that isn't in its dictionary.
-pub fn Noun.lent_entry(self) -> LentEntry? {
-  own = try @added
-  LentEntry { entry: own.entry(), weak_stem: own.weak_stem() }
-}
+// Returns what comes before the stem. Only a compound that the teacher added has anything there.
+pub fn Noun.prefix(self) -> Text { @added?.prefix() else "" }
+
+// Returns none for a noun that the old module has its own entry for.
+pub fn Noun.lent_entry(self) -> LentEntry? { @added?.lent_entry() }
 
 fn validate(word: Str, entry: Entry) -> Noun {
   claim if succeeds {

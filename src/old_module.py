@@ -57,12 +57,12 @@ _spare_lock = threading.Lock()
 
 
 def _inflect_lent(word, case, is_plural, lent):
-    entry = lent.entry
+    entry, last_part = lent.entry, word.removeprefix(lent.prefix)
     row = (entry.kotus_type, entry.gradation, entry.stem, lent.weak_stem, entry.english)
     with _spare_lock:
         spare = _spare_module()
-        spare.STEMS = {word: row}
-        return spare.inflect(word, case, is_plural)
+        spare.STEMS = {last_part: row}
+        return [lent.prefix + form for form in spare.inflect(last_part, case, is_plural)]
 
 
 def inflect(word, case, is_plural, lent):

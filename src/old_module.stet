@@ -4,8 +4,9 @@ import glue
 // A dictionary entry as the old module has it. Nothing in it has been checked.
 pub data Entry { kotus_type: Int, gradation: Text, stem: Text, english: Text }
 
-// An entry that stands in for the whole dictionary during one call.
-pub data LentEntry { entry: Entry, weak_stem: Text }
+// An entry that stands in for the whole dictionary during one call. It's for what follows the
+// prefix, which is inflected as a word by itself.
+pub data LentEntry { prefix: Text, entry: Entry, weak_stem: Text }
 
 pub port OldModule {
   headwords() readonly -> List<Text>

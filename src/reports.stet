@@ -109,7 +109,7 @@ pub fn ruling_result(word: Str, cell: Cell, rulings: Rulings) -> Text {
 
 pub fn explanation(noun: Noun, cell: Cell, form: Str, steps: Derivation, rulings: Rulings) -> Text {
   var rows: List<List<Text>> = [
-    ["  {steps.start}", "dictionary", "The stem is {noun.stem}: {describe(noun)}."],
+    ["  {steps.start}", "dictionary", "The stem is {noun.prefix()}{noun.stem}: {describe(noun)}."],
   ]
   for change in steps.changes {
     rows.push(["  {change.result}", change.stage, change.reason])
