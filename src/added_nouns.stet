@@ -1,4 +1,5 @@
 // The nouns that the teacher adds, and how a headword gives its stem.
+import json { Json }
 import ./nouns { Gradation, NounType }
 import ./old_module { Entry, LentEntry }
 import ./slots { Slot }
@@ -13,6 +14,8 @@ pub data AddedNoun {
   gradation: Text,
   meaning: Text,
 }
+
+pub AddedNoun is Json { kotus_type as "type" }
 
 // A plus only marks where a compound's part begins, and isn't part of the word.
 fn spelled(typed: Str) -> Text { nouns.normalize(typed.replace("+", "")) }

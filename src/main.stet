@@ -1,6 +1,7 @@
 import cli
 import io
 import system
+import ./added_nouns { AddedNoun }
 import ./comparison { Cell, Compared }
 import ./exercises { Exercise, PerNoun }
 import ./grammar
@@ -62,12 +63,12 @@ claim never uses files except [files.read, rulings.save, sheets.save]
 
 // Makes Finnish noun tables and practice sheets.
 data Options {
-  rulings: cli.File?,  // where your rulings are kept (default: rulings.json)
+  rulings: cli.File?,  // where your rulings and nouns are kept (default: rulings.json)
   command: Command,
 }
 
 type Command =
-  | list  // list the nouns in the dictionary
+  | list  // list the nouns in the dictionary, and yours
   | table(nouns: Words)  // print each noun's case table
   | sheets(nouns: Words, Worksheet)  // write case tables, exercises and an answer key
   | explain(noun: Text, form: Text)  // show each change that makes a form
@@ -119,11 +120,11 @@ fn load_rulings(file: Path, must_exist: Bool = false) -> Rulings {
 data Found { nouns: List<Compared>, is_complete: Bool }
 
 // Looks up each word once. Those that can't be used are reported and left out.
-fn find_all(words: [Text]) -> Found {
+fn find_all(words: [Text], added: [AddedNoun]) -> Found {
   // A word is left out only if it was refused, and the result then says so.
   claim result.is_complete == (Compared.of never failed)
   claim every word in words {
-    result.nouns.any(each => each.paradigm.noun.word == word) or Compared.of(word) failed _
+    result.nouns.any(each => each.paradigm.noun.word == word) or Compared.of(word, _) failed _
   }
 
   // Each comparison is passed on as it was made.
@@ -137,7 +138,7 @@ fn find_all(words: [Text]) -> Found {
 
   var found = Found { nouns: [], is_complete: true }
   for word in Set.of(words) {
-    compared = Compared.of(word) catch refusal {
+    compared = Compared.of(word, added) catch refusal {
       warn(refusal.message(word))
       found.is_complete = false
       continue
@@ -149,20 +150,27 @@ fn find_all(words: [Text]) -> Found {
   found
 }
 
-fn find_typed(words: [Text]) -> Found { find_all(words.map(word => nouns.normalize(word))) }
+fn find_typed(words: [Text], added: [AddedNoun]) -> Found {
+  find_all(words.map(word => nouns.normalize(word)), added)
+}
+
+// Looks up the dictionary's nouns, and then the teacher's.
+fn find_every(added: [AddedNoun]) -> Found {
+  find_all(OldModule.headwords() + added.map(own => own.word()), added)
+}
 
 fn Found.exit_code(self) -> u8 {
   if @is_complete { 0 } else { needs_attention }
 }
 
-fn list() -> u8 {
-  found = find_all(OldModule.headwords())
+fn list(added: [AddedNoun]) -> u8 {
+  found = find_every(added)
   print(reports.vocabulary(found.nouns.map(each => each.paradigm.noun)))
   found.exit_code()
 }
 
 fn print_tables(words: [Text], ruled: Rulings) -> u8 {
-  found = find_typed(words)
+  found = find_typed(words, ruled.nouns)
   print(found.nouns.map(each => reports.case_table(Table.of(each, ruled))).join("\n"))
   found.exit_code()
 }
@@ -176,7 +184,7 @@ fn write_sheets(words: [Text], sheet: Worksheet, ruled: Rulings, rulings_file: P
     every exercise in saved { is_fair(exercise, ruled) }
   }
 
-  found = find_typed(words)
+  found = find_typed(words, ruled.nouns)
   if found.nouns.is_empty() {
     fail Stop { code: needs_attention, message: "no sheets were written" }
   }
@@ -217,30 +225,39 @@ fn compare(ruled: Rulings) -> u8 {
     }
   }
 
+  // The same goes for every noun that the teacher added.
+  claim if succeeds and result == 0 {
+    every own in ruled.nouns {
+      any Compared.of returned compared {
+        compared.paradigm.noun.word == own.word() and not key.has_open_dispute(compared, ruled)
+      }
+    }
+  }
+
   // It asks for attention only over a refused noun or an open dispute.
   claim if succeeds and result != 0 {
     (Compared.of failed _)
       or any Compared.of returned compared { key.has_open_dispute(compared, ruled) }
   }
 
-  found = find_all(OldModule.headwords())
+  found = find_every(ruled.nouns)
   print(reports.comparison_report(found.nouns, ruled))
   has_open_dispute = found.nouns.any(each => Table.of(each, ruled).awaits_ruling())
   if has_open_dispute { needs_attention } else { found.exit_code() }
 }
 
-fn find_one(typed: Str) -> Compared {
+fn find_one(typed: Str, added: [AddedNoun]) -> Compared {
   claim if succeeds { result.paradigm.noun.word == nouns.normalize(typed) }
 
   word = nouns.normalize(typed)
-  Compared.of(word) catch refusal {
+  Compared.of(word, added) catch refusal {
     fail Stop { code: needs_attention, message: refusal.message(word) }
   }
 }
 
 // A form that fills several slots is explained for each.
 fn explain(typed: Str, form: Str, ruled: Rulings) -> u8 {
-  compared = find_one(typed)
+  compared = find_one(typed, ruled.nouns)
   noun = compared.paradigm.noun
   var explanations = List<Text>()
   for cell in compared.cells.filter(each => each.rules_give(form)) {
@@ -328,10 +345,10 @@ fn rule(noun: Str, slot: Slot, verdicts: Verdicts, file: Path) -> u8 {
 
   claim if succeeds { rulings.save returned _ }
 
-  compared = find_one(noun)
+  earlier = load_rulings(file)
+  compared = find_one(noun, earlier.nouns)
   word = compared.paradigm.noun.word
   cell = compared.cell(slot)
-  earlier = load_rulings(file)
   added = verdicts.right.map(form => Ruling {
     noun: word,
     slot,
@@ -364,7 +381,7 @@ fn run(options: Options) -> u8 {
   claim if options.command is not :rule(_, _, _, _) { rulings.save never called }
 
   // No answer is shown or saved without the rulings in the file that she named.
-  claim if options.rulings is some(named) and options.command is not :list | :rule(_, _, _, _) {
+  claim if options.rulings is some(named) and options.command is not :rule(_, _, _, _) {
     (any io.read(path, _) returned _ { path == named.path() })
       or (fails Stop { code: 2, .. } and print never called and sheets.save never called)
   }
@@ -374,7 +391,7 @@ fn run(options: Options) -> u8 {
   // A named file that's missing is likely a typing slip, so only `rule` goes on without it.
   must_exist = options.rulings is not none
   match options.command {
-    :list => list()
+    :list => list(load_rulings(rulings_file, must_exist).nouns)
     :table(words) => print_tables(words, load_rulings(rulings_file, must_exist))
     :sheets(words, sheet) =>
       write_sheets(words, sheet, load_rulings(rulings_file, must_exist), rulings_file)

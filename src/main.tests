@@ -1,7 +1,9 @@
 // These tests run the real main, with the real Python, on a simulated machine.
+import json
 import server/scenarios {
   CommandResult, check_all_or_nothing, check_concurrent, read_file, run_command, write_file,
 }
+import ./fakes { added_noun }
 
 fn with_tool(scene: fn()) { scenarios.run(main, autostart: false, scene) }
 
@@ -56,9 +58,10 @@ test "the dictionary is listed" with scenarios {
 }
 
 test "damaged rulings stop the run" with scenarios {
+  command = each("table kauppa", "list")
   with_tool(() => {
     write_file("rulings.json", "[")
-    result = run_command("table kauppa")
+    result = run_command(command)
     expect result.exit_code == 2 and result.stdout == ""
     expect result.stderr.starts_with("nouns: can't read the rulings: ")
   })
@@ -68,7 +71,8 @@ const rule_on_meri = "rule meri partitive singular --right merta --wrong mertä"
 const no_rulings = `{"rulings": []}`
 
 test "a slip in the name of the rulings file stops the run" with scenarios {
-  command = each("table meri mari", "sheets vuosi kauppa", "explain kauppa kaupan", "compare")
+  command =
+    each("list", "table meri mari", "sheets vuosi kauppa", "explain kauppa kaupan", "compare")
   file = each("rulngs.json", "rulings.json", "week2/rulings.json")
   with_tool(() => {
     expect run_command("--rulings {file} {command}") == CommandResult {
@@ -80,10 +84,10 @@ test "a slip in the name of the rulings file stops the run" with scenarios {
   })
 }
 
-test "the list needs no rulings file, and a ruling makes one" with scenarios {
+test "a ruling makes the file that's named" with scenarios {
   with_tool(() => {
-    expect run_command("list --rulings mine.json").exit_code == 0
     expect run_command("{rule_on_meri} --rulings mine.json").exit_code == 0
+    expect run_command("list --rulings mine.json").exit_code == 0
     expect run_command("table meri --rulings mine.json").stdout.contains("merta")
   })
 }
@@ -688,5 +692,107 @@ test "each pair of rulings on a dispute reaches each page" with scenarios {
     }
 
     expect_everywhere("meri --rulings mine.json", expected)
+  })
+}
+
+// Each line is for `added_noun`.
+fn write_nouns(lines: [Text]) {
+  saved = Rulings { rulings: [], nouns: lines.map(line => added_noun(line)) }
+  write_file("rulings.json", json.encode(saved))
+}
+
+// Returns the rows that `list` prints after the dictionary's.
+fn added_rows() -> List<Text> {
+  rows = run_command("list").stdout.lines().map(line => line.words().list().join(" "))
+  copy rows[OldModule.headwords().size..]
+}
+
+const ocean = "valta+meri valtameren valtamerta valtameriä 24"
+const town = "kaupunki kaupungin kaupunkia kaupunkeja 5 G"
+const town_row = "kaupunki a meaning type 5, like risti, with gradation G, added by you"
+
+test "the teacher's nouns are listed and compared last, in the order added" with scenarios {
+  with_tool(() => {
+    write_nouns([ocean, town])
+    expect added_rows() == ["valtameri a meaning type 24, like uni, added by you", town_row]
+    lines = run_command("compare").stdout.lines().map(line => line.words().list().join(" "))
+    expect lines[18..] == [
+      "valtameri partitive singular valtamerta only the rules awaits a ruling",
+      "valtameri partitive singular valtamertä only the old module awaits a ruling",
+      "Compared 2156 answers for 98 nouns. Agreed: 2145. Ruled on: 0. Awaiting a ruling: 11.",
+    ]
+  })
+}
+
+test "a compound is on each page, with rulings of its own" with scenarios {
+  var expected = Answers()
+  for name, forms in old_answers(["meri"]) {
+    expected["valta{name}"] = forms.map(form => "valta{form}")
+  }
+
+  with_tool(() => {
+    write_nouns([ocean])
+    expect run_command(rule_on_meri).exit_code == 0
+    _ = expected.swap_remove("valtameri partitive singular")
+    expect_everywhere("valtameri", expected)
+
+    expect run_command("rule valtameri partitive singular --wrong valtamerta --right valtamertä")
+      == CommandResult { stdout: "valtameri partitive singular: the key has valtamertä\n" }
+    expected["valtameri partitive singular"] = ["valtamertä"]
+    expect_everywhere("valtameri", expected)
+    expect run_command("table meri").stdout.contains("partitive    merta ")
+    expect run_command("table valta+meri")
+      == CommandResult { exit_code: 1, stderr: "nouns: valta+meri: unknown noun\n" }
+  })
+}
+
+test "a compound is explained as a whole word" with scenarios {
+  with_tool(() => {
+    write_nouns(["linja-auto linja-auton linja-autoa linja-autoja 1"])
+    expect run_command("explain linja-auto linja-autoa").stdout == """
+      linja-auto → linja-autoa (partitive singular)
+        linja-auto+singular+partitive  dictionary     The stem is linja-auto: type 1, like valo.
+        linja-auto+A                   endings        After one vowel, the partitive ends in -A.
+        linja-auto+a                   vowel harmony  After a back vowel (a, o or u), A is a.
+        linja-autoa                    spelling       The ending joins the stem.
+
+      """
+  })
+}
+
+test "a faulty entry of the teacher's is reported, and the others go on" with scenarios {
+  stderr = "nouns: kana: faulty entry that you added: the rules make the partitive plural kania, not kanoja\n"
+  with_tool(() => {
+    write_nouns(["kana kanan kanaa kanoja 10", town])
+    expect added_rows() == [town_row]
+    expect run_command("table kana kauppa")
+      == CommandResult { exit_code: 1, stdout: shop_table, stderr }
+    for command in [
+      "list",
+      "compare",
+      "sheets kana kaupunki",
+      "explain kana kanan",
+      "rule kana genitive singular --overrule --right kanan",
+    ] {
+      result = run_command(command)
+      expect result.exit_code == 1 and result.stderr == stderr
+    }
+  })
+}
+
+test "an entry for a word that the old module has gained is passed over" with scenarios {
+  entry = each("kauppa kaupan kauppaa kauppia 10 B", "kaup+pa x x x 99")
+  commands = ["list", "compare", "table kauppa"]
+  with_tool(() => {
+    before = commands.map(command => run_command(command))
+    write_nouns([entry])
+    expect commands.map(command => run_command(command)) == before
+  })
+}
+
+test "of two entries for one word, the last counts" with scenarios {
+  with_tool(() => {
+    write_nouns(["kaupunki x x x 99", "Kaupunki kaupungin kaupunkia kaupunkeja 5 g"])
+    expect added_rows() == [town_row]
   })
 }

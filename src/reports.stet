@@ -17,7 +17,11 @@ pub fn describe(noun: Noun) -> Text {
 }
 
 pub fn vocabulary(known: [Noun]) -> Text {
-  rows: List<List<Text>> = known.map(noun => [noun.word, noun.english, describe(noun)])
+  rows: List<List<Text>> = known.map(noun => [
+    noun.word,
+    noun.english,
+    if noun.added is none { describe(noun) } else { "{describe(noun)}, added by you" },
+  ])
   unicode.format_table(rows, [])
 }
 

@@ -1,6 +1,7 @@
-// The teacher's rulings on forms, and the file that keeps them.
+// The teacher's rulings on forms, and the file that keeps them with the nouns that she added.
 import io
 import json { Json }
+import ./added_nouns { AddedNoun }
 import ./slots { Slot }
 
 pub type Verdict = right | wrong
@@ -8,10 +9,14 @@ pub type Verdict = right | wrong
 // A ruling is about one exact form, so it never settles a different disagreement that comes later.
 pub data Ruling { noun: Text, slot: Slot, form: Text, verdict: Verdict }
 
-// These are in the order they were made. Of several on the same form, the last one counts.
-pub data Rulings { rulings: List<Ruling> }
+// Both lists are in the order they were made. Of several rulings on the same form, the last counts.
+pub data Rulings { rulings: List<Ruling>, nouns: List<AddedNoun> = [] }
 
-pub Rulings is Json { is_saved = true }
+// A file with no added nouns is written as it always was, so an older build can still read it.
+pub Rulings is Json {
+  is_saved = true
+  omits_defaults = true
+}
 
 pub fn Rulings.verdict(self, noun: Str, slot: Slot, form: Str) -> Verdict? {
   // A form has a verdict only if the teacher ruled on just that form.
@@ -59,7 +64,7 @@ fn decode(contents: [u8]?) -> Rulings {
     if contents is some(text) {
       result == json.decode_saved<Rulings>(text)
     } else {
-      result.rulings.is_empty()
+      result.rulings.is_empty() and result.nouns.is_empty()
     }
   }
 
@@ -76,7 +81,8 @@ pub fn load(file: Path, must_exist: Bool = false) -> Rulings {
     })
       or (not must_exist
         and io.read(file) failed io.Error { reason: :missing, .. }
-        and result.rulings.is_empty())
+        and result.rulings.is_empty()
+        and result.nouns.is_empty())
   }
 
   contents = io.read(file) catch e {
@@ -95,11 +101,13 @@ pub fn save(file: Path, added: [Ruling]) {
 }
 
 fn extended(contents: [u8]?, added: [Ruling]) -> List<u8> {
-  // No ruling is lost: the new file holds the old one's rulings, and then the added ones.
+  // Nothing is lost: the new file holds the old one's nouns, its rulings, and then the added ones.
   // So a file that can't be read is never replaced.
   claim if succeeds {
     any saved: Rulings {
-      json.means_as_saved(result, saved) and saved.rulings == decode(contents).rulings + added
+      json.means_as_saved(result, saved)
+        and saved.rulings == decode(contents).rulings + added
+        and saved.nouns == decode(contents).nouns
     }
   }
 

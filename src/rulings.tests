@@ -1,4 +1,5 @@
 import system { FakeDisk }
+import ./fakes { added_noun }
 
 with Fs, Disk, FileInfo, FileControl = FakeDisk.new()
 
@@ -63,4 +64,41 @@ test "a damaged file is refused and left alone" {
   expect load("rulings.json") fails json.Error { .. }
   expect save("rulings.json", [merta]) fails json.Error { .. }
   expect io.read_text("rulings.json") == damaged
+}
+
+test "a file with no added nouns is written as it was before there were any" {
+  slot = Slot { case: :inessive, number: :plural }
+  save("rulings.json", [Ruling { noun: "reikä", slot, form: "rei'issä", verdict: :right }])
+  expect io.read_text("rulings.json") == "{sample}\n"
+}
+
+const sample_with_noun = `
+  {
+    "rulings": [],
+    "nouns": [
+      {
+        "headword": "rauta+tie",
+        "genitive": "rautatien",
+        "partitive": "rautatietä",
+        "partitive_plural": "rautateitä",
+        "type": 19,
+        "gradation": "",
+        "meaning": "railway"
+      }
+    ]
+  }
+  `
+
+test "an added noun is read, and outlasts a ruling" {
+  io.save("rulings.json", sample_with_noun)
+  save("rulings.json", [merta])
+  railway = added_noun("rauta+tie rautatien rautatietä rautateitä 19")
+  expect load("rulings.json")
+    == Rulings { rulings: [merta], nouns: [AddedNoun { ..railway, meaning: "railway" }] }
+}
+
+test "a noun that has lost its shape makes the file damaged" {
+  (part, edited) = each(("19", `"19"`), (`"gradation": "",`, ""), ("meaning", "english"))
+  io.save("rulings.json", sample_with_noun.replace(part, edited))
+  expect load("rulings.json") fails json.Error { .. }
 }
