@@ -23,6 +23,18 @@ fn spelled(typed: Str) -> Text { nouns.normalize(typed.replace("+", "")) }
 // Returns the word that the noun is known by.
 pub fn AddedNoun.word(self) -> Text { spelled(@headword) }
 
+// Returns her entry for this word. In a file that was edited to have several, the last one counts.
+pub fn entry_for(added: [AddedNoun], word: Str) -> AddedNoun? {
+  added.last_where(each => each.word() == word)
+}
+
+// A new word comes last, and an entry that's replaced keeps its place.
+pub fn with_entry(added: [AddedNoun], own: AddedNoun) -> List<AddedNoun> {
+  word = own.word()
+  if entry_for(added, word) is none { return added + [own] }
+  added.map(each => if each.word() == word { own } else { each })
+}
+
 fn AddedNoun.parts(self) -> List<Text> {
   nouns.normalize(@headword).replace("+", "-").split('-').map(part => "{part}")
 }

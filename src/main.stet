@@ -59,7 +59,7 @@ claim before sheets.save(folder, _, _) {
 }
 
 // Nothing else writes a file.
-claim never uses files except [files.read, rulings.save, sheets.save]
+claim never uses files except [files.read, rulings.save, rulings.save_noun, sheets.save]
 
 // Makes Finnish noun tables and practice sheets.
 data Options {
@@ -74,6 +74,8 @@ type Command =
   | explain(noun: Text, form: Text)  // show each change that makes a form
   | compare  // check every form of every noun against the old module
   | rule(noun: Text, case: Case, number: Number, Verdicts)  // rule forms right or wrong
+  // add a noun of your own, or replace one
+  | add(headword: Text, genitive: Text, partitive: Text, partitive_plural: Text, Details)
 
 data Worksheet {
   out: cli.File?,         // the folder to write in (default: sheets)
@@ -91,6 +93,16 @@ data Verdicts {
 } where right.size + wrong.size > 0, "give a form with --right or --wrong"
 
 Verdicts is cli.Cli { right as "--right FORM", wrong as "--wrong FORM" }
+
+data Details {
+  kotus_type: Int,       // its Kotus type, such as 5
+  gradation: Text = "",  // its Kotus gradation letter, if it has one
+  meaning: Text,         // what it means
+}
+
+Details is cli.Cli {
+  kotus_type as "--type NUMBER", gradation as "--gradation LETTER", meaning as "--meaning TEXT"
+}
 
 type Words = List<Text> where it.size > 0
 
@@ -376,19 +388,44 @@ fn rule(noun: Str, slot: Slot, verdicts: Verdicts, file: Path) -> u8 {
   0
 }
 
+// The entry is checked just as it will be each time that it's used.
+fn add(own: AddedNoun, file: Path) -> u8 {
+  ruled = load_rulings(file)
+  word = own.word()
+  taken = cannot_add(own, "the old module already has {word}")
+  compared = Compared.of(word, [own]) catch refusal {
+    fail if refusal is :faulty_addition(why) { cannot_add(own, why) } else { taken }
+  }
+
+  if compared.paradigm.noun.added is none { fail taken }
+
+  did_replace = rulings.save_noun(file, own) catch e {
+    fail Stop { code: cannot_run, message: "can't save the noun: {e}" }
+  }
+
+  print("{if did_replace { "Replaced" } else { "Added" }} {word}.\n")
+  print(reports.case_table(Table.of(compared, ruled)))
+  0
+}
+
+fn cannot_add(own: AddedNoun, why: Str) -> Stop {
+  Stop { code: needs_attention, message: "can't add {own.headword}: {why}" }
+}
+
 fn run(options: Options) -> u8 {
   // No dispute is settled behind the teacher's back.
   claim if options.command is not :rule(_, _, _, _) { rulings.save never called }
 
   // No answer is shown or saved without the rulings in the file that she named.
-  claim if options.rulings is some(named) and options.command is not :rule(_, _, _, _) {
+  claim if options.rulings is some(named)
+      and options.command is not :rule(_, _, _, _) | :add(_, _, _, _, _) {
     (any io.read(path, _) returned _ { path == named.path() })
       or (fails Stop { code: 2, .. } and print never called and sheets.save never called)
   }
 
   rulings_file: Path = if options.rulings is some(file) { file.path() } else { "rulings.json" }
 
-  // A named file that's missing is likely a typing slip, so only `rule` goes on without it.
+  // A named file that's missing is likely a typing slip, so only `rule` and `add` go on without it.
   must_exist = options.rulings is not none
   match options.command {
     :list => list(load_rulings(rulings_file, must_exist).nouns)
@@ -399,6 +436,19 @@ fn run(options: Options) -> u8 {
       explain(noun, nouns.normalize(form), load_rulings(rulings_file, must_exist))
     :compare => compare(load_rulings(rulings_file, must_exist))
     :rule(noun, case, number, verdicts) => rule(noun, Slot { case, number }, verdicts, rulings_file)
+    :add(headword, genitive, partitive, partitive_plural, details) => {
+      own = AddedNoun {
+        headword: nouns.normalize(headword),
+        genitive: nouns.normalize(genitive),
+        partitive: nouns.normalize(partitive),
+        partitive_plural: nouns.normalize(partitive_plural),
+        kotus_type: details.kotus_type,
+        gradation: details.gradation,
+        meaning: details.meaning,
+      }
+
+      add(own, rulings_file)
+    }
   }
 }
 

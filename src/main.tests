@@ -796,3 +796,174 @@ test "of two entries for one word, the last counts" with scenarios {
     expect added_rows() == [town_row]
   })
 }
+
+const add_town = "add kaupunki kaupungin kaupunkia kaupunkeja --type 5 --gradation G --meaning town"
+const add_railway = "add rauta+tie rautatien rautatietä rautateitä --type 19 --meaning railway"
+const add_ocean = "add valta+meri valtameren valtamerta valtameriä --type 24 --meaning ocean"
+const add_factory = "add Tehdas tehtaan tehdasta tehtaita --type 41 --gradation f --meaning factory"
+
+const town_table = """
+  kaupunki (town)
+               singular     plural
+  nominative   kaupunki     kaupungit
+  genitive     kaupungin    kaupunkien
+  partitive    kaupunkia    kaupunkeja
+  inessive     kaupungissa  kaupungeissa
+  elative      kaupungista  kaupungeista
+  illative     kaupunkiin   kaupunkeihin
+  adessive     kaupungilla  kaupungeilla
+  ablative     kaupungilta  kaupungeilta
+  allative     kaupungille  kaupungeille
+  essive       kaupunkina   kaupunkeina
+  translative  kaupungiksi  kaupungeiksi
+
+  """
+
+const railway_table = """
+  rautatie (railway)
+               singular     plural
+  nominative   rautatie     rautatiet
+  genitive     rautatien    rautateiden / rautateitten
+  partitive    rautatietä   rautateitä
+  inessive     rautatiessä  rautateissä
+  elative      rautatiestä  rautateistä
+  illative     rautatiehen  rautateihin
+  adessive     rautatiellä  rautateillä
+  ablative     rautatieltä  rautateiltä
+  allative     rautatielle  rautateille
+  essive       rautatienä   rautateinä
+  translative  rautatieksi  rautateiksi
+
+  """
+
+const ocean_table = """
+  valtameri (ocean)
+               singular           plural
+  nominative   valtameri          valtameret
+  genitive     valtameren         valtamerten / valtamerien
+  partitive    (awaits a ruling)  valtameriä
+  inessive     valtameressä       valtamerissä
+  elative      valtamerestä       valtameristä
+  illative     valtamereen        valtameriin
+  adessive     valtamerellä       valtamerillä
+  ablative     valtamereltä       valtameriltä
+  allative     valtamerelle       valtamerille
+  essive       valtamerenä        valtamerinä
+  translative  valtamereksi       valtameriksi
+
+  """
+
+const factory_table = """
+  tehdas (factory)
+               singular    plural
+  nominative   tehdas      tehtaat
+  genitive     tehtaan     tehtaiden / tehtaitten / tehdasten†
+  partitive    tehdasta    tehtaita
+  inessive     tehtaassa   tehtaissa
+  elative      tehtaasta   tehtaista
+  illative     tehtaaseen  tehtaisiin / tehtaihin†
+  adessive     tehtaalla   tehtailla
+  ablative     tehtaalta   tehtailta
+  allative     tehtaalle   tehtaille
+  essive       tehtaana    tehtaina
+  translative  tehtaaksi   tehtaiksi
+  † correct, but rare
+
+  """
+
+test "a noun is added, and its table is printed" with scenarios {
+  with_tool(() => {
+    expect run_command(rule_on_meri).exit_code == 0
+    for (command, word, table) in [
+      (add_town, "kaupunki", town_table),
+      (add_railway, "rautatie", railway_table),
+      (add_ocean, "valtameri", ocean_table),
+      (add_factory, "tehdas", factory_table),
+    ] {
+      expect run_command(command) == CommandResult { stdout: "Added {word}.\n{table}" }
+      expect run_command("table {word}") == CommandResult { stdout: table }
+    }
+  })
+}
+
+test "a noun that's refused saves nothing" with scenarios {
+  has_file = each(false, true)
+  with_tool(() => {
+    if has_file { write_nouns(["kana kanan kanaa kanoja 9"]) }
+    saved = read_file("rulings.json")
+    for (arguments, message) in [
+      (
+        "kana kanan kanaa kanoja --type 10 --meaning hen",
+        "kana: the rules make the partitive plural kania, not kanoja",
+      ),
+      ("Kala kalan kalaa kaloja --type 9 --meaning fish", "kala: the old module already has kala"),
+      (
+        "ka+la kalan kalaa kaloja --type 9 --meaning fish",
+        "ka+la: the old module already has kala",
+      ),
+      (
+        "kana+ kanan kanaa kanoja --type 9 --meaning hen",
+        "kana+: the headword has to be of a to z, å, ä and ö, with + or - only between two letters",
+      ),
+      ("kana kanan kanaa kanoja --type 9 --meaning ' '", "kana: it has no meaning"),
+      (
+        "kana kanan kanaa kanoja --type 9 --meaning 'hen\n'",
+        "kana: the meaning has a control character",
+      ),
+      ("mies miehen miestä miehiä --type 42 --meaning man", "mies: the rules don't cover type 42"),
+      ("lapsi lapsen lasta lapsia --type 29 --meaning a", "lapsi: the rules don't cover type 29"),
+    ] {
+      expect run_command("add {arguments}")
+        == CommandResult { exit_code: 1, stderr: "nouns: can't add {message}\n" }
+    }
+
+    for options in ["--type 9", "--meaning hen", "--type nine --meaning hen"] {
+      expect run_command("add kana kanan kanaa kanoja {options}").exit_code == 2
+    }
+
+    expect read_file("rulings.json") == saved
+  })
+}
+
+test "a replaced noun keeps its place, even if it was faulty" with scenarios {
+  with_tool(() => {
+    write_nouns([each("rautatie x x x 99", "rauta+tie rautatien rautatietä rautateitä 19"), town])
+    expect run_command(add_railway)
+      == CommandResult { stdout: "Replaced rautatie.\n{railway_table}" }
+    expect added_rows() == ["rautatie railway type 19, like suo, added by you", town_row]
+  })
+}
+
+test "a meaning is kept as it's typed, and escaped on the pages" with scenarios {
+  with_tool(() => {
+    expect run_command("add suomi suomen suomea suomia --type 7 --meaning 'Finnish <b>'").stdout
+      .starts_with("Added suomi.\nsuomi (Finnish <b>)\n")
+    expect run_command("sheets suomi").exit_code == 0
+    expect page("sheets/exercises.html").contains("suomi (Finnish &lt;b&gt;)")
+  })
+}
+
+test "adding makes the file that's named, and leaves a damaged one alone" with scenarios {
+  with_tool(() => {
+    expect run_command("{add_town} --rulings mine.json").exit_code == 0
+    expect run_command("table kaupunki --rulings mine.json").stdout == town_table
+    expect read_file("rulings.json") is none
+
+    write_file("rulings.json", "[")
+    result = run_command(add_town)
+    expect result.exit_code == 2 and result.stdout == "" and read_file("rulings.json") == "["
+  })
+}
+
+test "a noun that's added during another change loses neither" with scenarios {
+  other = each(rule_on_meri, add_railway, add_town.replace("town", "city"))
+  commands = each([add_town, other], [other, add_town])
+  with_tool(() => check_concurrent(commands[0], commands[1]))
+}
+
+test "whatever fails, a noun is added or the file is as it was" with scenarios {
+  with_tool(() => {
+    expect run_command(rule_on_meri).exit_code == 0 and run_command(add_ocean).exit_code == 0
+    check_all_or_nothing(add_town, reads: ["table meri valtameri kaupunki"])
+  })
+}

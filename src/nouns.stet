@@ -109,14 +109,10 @@ pub spec fn Noun.was_looked_up(self, added: [AddedNoun]) -> Bool {
   any OldModule.lookup(word) returned found {
     word == @word and match found {
       some(entry) => @added is none and @is_from(entry)
-      none => @added is some(own) and own == added_entry(added, @word) and @is_from(own.entry())
+      none =>
+        @added is some(own) and own == added_nouns.entry_for(added, @word) and @is_from(own.entry())
     }
   }
-}
-
-// Returns the teacher's entry for this word. A file that was edited may have several.
-pub fn added_entry(added: [AddedNoun], word: Str) -> AddedNoun? {
-  added.last_where(each => each.word() == word)
 }
 
 pub fn Noun.find(word: Str, added: [AddedNoun] = []) -> Noun {
@@ -131,7 +127,7 @@ pub fn Noun.find(word: Str, added: [AddedNoun] = []) -> Noun {
   found = OldModule.lookup(word) catch e { fail Refusal.faulty(e.message) }
   if found is some(entry) { return validate(word, entry) }
 
-  own = added_entry(added, word) else fail Refusal.unknown
+  own = added_nouns.entry_for(added, word) else fail Refusal.unknown
   if own.fault() is some(why) { fail Refusal.faulty_addition(why) }
   noun = validate(word, own.entry()) catch :faulty(why) { fail Refusal.faulty_addition(why) }
   Noun { ..noun, added: own }

@@ -72,6 +72,8 @@ fn decode(contents: [u8]?) -> Rulings {
   json.decode_saved<Rulings>(saved)
 }
 
+fn encode(all: Rulings) -> List<u8> { "{json.pretty(json.encode(all))}\n".into_bytes() }
+
 pub fn load(file: Path, must_exist: Bool = false) -> Rulings {
   // It gives what the file holds. No failure is taken for having no rulings, except that a file
   // which needn't exist is missing.
@@ -113,5 +115,23 @@ fn extended(contents: [u8]?, added: [Ruling]) -> List<u8> {
 
   var all = decode(contents)
   for ruling in added { all.record(ruling) }
-  "{json.pretty(json.encode(all))}\n".into_bytes()
+  encode(all)
+}
+
+// Adds the noun to what the file holds now. Returns true if it replaced an entry.
+pub fn save_noun(file: Path, own: AddedNoun) -> Bool {
+  claim never uses files except [io.update]
+
+  var did_replace = false
+  io.update(file, contents => {
+    did_replace = added_nouns.entry_for(decode(contents).nouns, own.word()) is not none
+    with_noun(contents, own)
+  })
+
+  did_replace
+}
+
+fn with_noun(contents: [u8]?, own: AddedNoun) -> List<u8> {
+  all = decode(contents)
+  encode(Rulings { ..all, nouns: added_nouns.with_entry(all.nouns, own) })
 }
