@@ -35,6 +35,10 @@ pub fn with_entry(added: [AddedNoun], own: AddedNoun) -> List<AddedNoun> {
   added.map(each => if each.word() == word { own } else { each })
 }
 
+pub fn without_entry(added: [AddedNoun], word: Str) -> List<AddedNoun> {
+  added.filter(each => each.word() != word)
+}
+
 fn AddedNoun.parts(self) -> List<Text> {
   nouns.normalize(@headword).replace("+", "-").split('-').map(part => "{part}")
 }

@@ -59,7 +59,13 @@ claim before sheets.save(folder, _, _) {
 }
 
 // Nothing else writes a file.
-claim never uses files except [files.read, rulings.save, rulings.save_noun, sheets.save]
+claim never uses files except [
+  files.read,
+  rulings.save,
+  rulings.save_noun,
+  rulings.remove_noun,
+  sheets.save,
+]
 
 // Makes Finnish noun tables and practice sheets.
 data Options {
@@ -76,6 +82,7 @@ type Command =
   | rule(noun: Text, case: Case, number: Number, Verdicts)  // rule forms right or wrong
   // add a noun of your own, or replace one
   | add(headword: Text, genitive: Text, partitive: Text, partitive_plural: Text, Details)
+  | remove(noun: Text)  // remove a noun that you added
 
 data Worksheet {
   out: cli.File?,         // the folder to write in (default: sheets)
@@ -412,6 +419,19 @@ fn cannot_add(own: AddedNoun, why: Str) -> Stop {
   Stop { code: needs_attention, message: "can't add {own.headword}: {why}" }
 }
 
+fn remove(word: Str, file: Path) -> u8 {
+  rulings.remove_noun(file, word) catch e {
+    fail if e is rulings.NotAdded {} {
+      Stop { code: needs_attention, message: "{word}: you haven't added this noun" }
+    } else {
+      Stop { code: cannot_run, message: "can't remove the noun: {e}" }
+    }
+  }
+
+  print("Removed {word}.\n")
+  0
+}
+
 fn run(options: Options) -> u8 {
   // No dispute is settled behind the teacher's back.
   claim if options.command is not :rule(_, _, _, _) { rulings.save never called }
@@ -448,6 +468,10 @@ fn run(options: Options) -> u8 {
       }
 
       add(own, rulings_file)
+    }
+    :remove(noun) => {
+      _ = load_rulings(rulings_file, must_exist)  // This stops at a missing or damaged file.
+      remove(nouns.normalize(noun), rulings_file)
     }
   }
 }

@@ -135,3 +135,18 @@ fn with_noun(contents: [u8]?, own: AddedNoun) -> List<u8> {
   all = decode(contents)
   encode(Rulings { ..all, nouns: added_nouns.with_entry(all.nouns, own) })
 }
+
+pub data NotAdded {}
+
+// Drops the noun from what the file holds now. Its rulings stay, and count again if it comes back.
+pub fn remove_noun(file: Path, word: Str) {
+  claim never uses files except [io.update]
+
+  io.update(file, contents => without_noun(contents, word))
+}
+
+fn without_noun(contents: [u8]?, word: Str) -> List<u8> {
+  all = decode(contents)
+  if added_nouns.entry_for(all.nouns, word) is none { fail NotAdded {} }
+  encode(Rulings { ..all, nouns: added_nouns.without_entry(all.nouns, word) })
+}
