@@ -30,6 +30,20 @@ pub type Compared { pub readonly paradigm: Paradigm, pub readonly cells: List<Ce
   claim @paradigm == Paradigm.of(@paradigm.noun)
   claim every cell in @cells { cell.by_rules == @paradigm.forms(cell.slot) }
 
+  // An added noun is never used unless the rules make all that the teacher gave.
+  claim if @paradigm.noun.added is some(own) { fits(@paradigm, own) }
+
+spec fn fits(paradigm: Paradigm, own: AddedNoun) -> Bool {
+  makes(paradigm, Slot { case: :nominative, number: :singular }, own.headword)
+    and makes(paradigm, Slot { case: :genitive, number: :singular }, own.genitive)
+    and makes(paradigm, Slot { case: :partitive, number: :singular }, own.partitive)
+    and makes(paradigm, Slot { case: :partitive, number: :plural }, own.partitive_plural)
+}
+
+spec fn makes(paradigm: Paradigm, slot: Slot, typed: Str) -> Bool {
+  paradigm.forms(slot).any(form => form.text == added_nouns.spelled(typed))
+}
+
 // The old module was asked for this slot of the noun, and its side of the cell is its whole answer.
 pub spec fn Cell.has_old_forms_of(self, noun: Noun) -> Bool {
   any OldModule.inflect(asked, case, is_plural, lent) returned given {
@@ -43,7 +57,9 @@ pub spec fn Cell.has_old_forms_of(self, noun: Noun) -> Bool {
 
 pub fn Compared.of(word: Str, added: [AddedNoun] = []) -> Compared {
   claim if succeeds {
-    result.paradigm.noun.word == word and result.paradigm.noun.was_looked_up(added)
+    result.paradigm.noun.word == word
+      and result.paradigm.noun.was_looked_up()
+      and result.paradigm.noun.agrees_with(added)
   }
 
   // No dispute is hidden by losing one of the old module's forms, or by adding one to them.
@@ -69,6 +85,8 @@ pub fn Compared.of(word: Str, added: [AddedNoun] = []) -> Compared {
 
 // Names the first of the teacher's forms that the rules don't make, and what they make instead.
 fn first_misfit(paradigm: Paradigm, own: AddedNoun) -> Text? {
+  claim (result is none) == fits(paradigm, own)
+
   for (slot, given) in own.given_forms() {
     made = paradigm.forms(slot).map(form => form.text)
     if not made.has(given) {

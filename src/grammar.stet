@@ -71,6 +71,8 @@ pub type Paradigm { pub readonly noun: Noun, transducer: Transducer }
 // The noun is composed with the stages, and not the stages with each other first. For all possible
 // stems at once, their composition has over 70,000 states for the singular alone.
 pub fn Paradigm.of(take noun: Noun) -> Paradigm {
+  claim result.noun == noun
+
   var whole = transducer.accepting(Slot.all().map(slot => input_for(noun, slot)))
   for stage in finnish.stages { whole = whole.compose(stage.transducer) }
   Paradigm { noun, transducer: whole }

@@ -29,6 +29,11 @@ claim before sheets.save(_, tables, chosen) {
   }
 }
 
+// Each noun on the sheets is the old module's, or else is from its entry in the file that was read.
+claim before sheets.save(_, tables, _) {
+  last rulings.load returned ruled and every table in tables { table.noun.agrees_with(ruled.nouns) }
+}
+
 // No student is marked by a doubtful or partial answer. This goes back to what the Python returned,
 // and doesn't rely on cells, tables or `settle`.
 claim before sheets.save(_, _, chosen) {
@@ -155,6 +160,8 @@ fn find_all(words: [Text], added: [AddedNoun]) -> Found {
     every cell in each.cells { cell.has_old_forms_of(each.paradigm.noun) }
   }
 
+  claim every each in result.nouns { each.paradigm.noun.agrees_with(added) }
+
   var found = Found { nouns: [], is_complete: true }
   for word in Set.of(words) {
     compared = Compared.of(word, added) catch refusal {
@@ -189,6 +196,8 @@ fn list(added: [AddedNoun]) -> u8 {
 }
 
 fn print_tables(words: [Text], ruled: Rulings) -> u8 {
+  claim before reports.case_table(table) { table.noun.agrees_with(ruled.nouns) }
+
   found = find_typed(words, ruled.nouns)
   print(found.nouns.map(each => reports.case_table(Table.of(each, ruled))).join("\n"))
   found.exit_code()
@@ -201,6 +210,10 @@ fn cannot_write(why: Str) -> Stop {
 fn write_sheets(words: [Text], sheet: Worksheet, ruled: Rulings, rulings_file: Path) -> u8 {
   claim before sheets.save(_, _, saved) {
     every exercise in saved { is_fair(exercise, ruled) }
+  }
+
+  claim before sheets.save(_, saved, _) {
+    every table in saved { table.noun.agrees_with(ruled.nouns) }
   }
 
   found = find_typed(words, ruled.nouns)
@@ -397,6 +410,17 @@ fn rule(noun: Str, slot: Slot, verdicts: Verdicts, file: Path) -> u8 {
 
 // The entry is checked just as it will be each time that it's used.
 fn add(own: AddedNoun, file: Path) -> u8 {
+  // It saves just what was given, and only once that has been compared as a noun of the teacher's.
+  claim before rulings.save_noun(path, saved) {
+    path == file
+      and saved == own
+      and any Compared.of returned compared {
+        compared.paradigm.noun.added == own and OldModule.lookup(word: own.word()) returned none
+      }
+  }
+
+  claim if succeeds { rulings.save_noun returned _ }
+
   ruled = load_rulings(file)
   word = own.word()
   taken = cannot_add(own, "the old module already has {word}")
@@ -435,6 +459,12 @@ fn remove(word: Str, file: Path) -> u8 {
 fn run(options: Options) -> u8 {
   // No dispute is settled behind the teacher's back.
   claim if options.command is not :rule(_, _, _, _) { rulings.save never called }
+
+  // A noun is saved only by `add`, and dropped only by a `remove` that names it.
+  claim if options.command is not :add(_, _, _, _, _) { rulings.save_noun never called }
+  claim before rulings.remove_noun(_, word) {
+    options.command is :remove(typed) and word == nouns.normalize(typed)
+  }
 
   // No answer is shown or saved without the rulings in the file that she named.
   claim if options.rulings is some(named)

@@ -103,21 +103,30 @@ pub spec fn Noun.is_from(self, entry: Entry) -> Bool {
     }
 }
 
-// The old module was asked for the noun's word, and the noun is from the entry that it gave. Only
-// if it had none is the noun from the teacher's entry for that word.
-pub spec fn Noun.was_looked_up(self, added: [AddedNoun]) -> Bool {
+// The old module was asked for the noun's word, and the noun is from the entry that it gave. It's
+// one of the teacher's only if there was none.
+pub spec fn Noun.was_looked_up(self) -> Bool {
   any OldModule.lookup(word) returned found {
     word == @word and match found {
       some(entry) => @added is none and @is_from(entry)
-      none =>
-        @added is some(own) and own == added_nouns.entry_for(added, @word) and @is_from(own.entry())
+      none => @added is not none
     }
+  }
+}
+
+// If it's one of the teacher's nouns, it's from the entry that these have for its word.
+pub spec fn Noun.agrees_with(self, added: [AddedNoun]) -> Bool {
+  if @added is some(own) {
+    own == added_nouns.entry_for(added, @word) and @is_from(own.entry())
   }
 }
 
 pub fn Noun.find(word: Str, added: [AddedNoun] = []) -> Noun {
   // A noun is never guessed at: it's the word that was asked for, as its entry has it.
-  claim if succeeds { result.word == word and result.was_looked_up(added) }
+  claim if succeeds {
+    result.word == word and result.was_looked_up() and result.agrees_with(added)
+  }
+
   claim OldModule.lookup.calls.size == 1
 
   // A word is called unknown exactly when the dictionary lacks it and the teacher hasn't added it.

@@ -132,6 +132,15 @@ pub fn save_noun(file: Path, own: AddedNoun) -> Bool {
 }
 
 fn with_noun(contents: [u8]?, own: AddedNoun) -> List<u8> {
+  // No ruling is lost, and the nouns change in no other way.
+  claim if succeeds {
+    any saved: Rulings {
+      json.means_as_saved(result, saved)
+        and saved.rulings == decode(contents).rulings
+        and saved.nouns == added_nouns.with_entry(decode(contents).nouns, own)
+    }
+  }
+
   all = decode(contents)
   encode(Rulings { ..all, nouns: added_nouns.with_entry(all.nouns, own) })
 }
@@ -146,6 +155,15 @@ pub fn remove_noun(file: Path, word: Str) {
 }
 
 fn without_noun(contents: [u8]?, word: Str) -> List<u8> {
+  // No ruling is lost, not even this noun's, and nor is any other noun.
+  claim if succeeds {
+    any saved: Rulings {
+      json.means_as_saved(result, saved)
+        and saved.rulings == decode(contents).rulings
+        and saved.nouns == added_nouns.without_entry(decode(contents).nouns, word)
+    }
+  }
+
   all = decode(contents)
   if added_nouns.entry_for(all.nouns, word) is none { fail NotAdded {} }
   encode(Rulings { ..all, nouns: added_nouns.without_entry(all.nouns, word) })
