@@ -434,8 +434,8 @@ fn add(own: AddedNoun, file: Path) -> u8 {
     fail Stop { code: cannot_run, message: "can't save the noun: {e}" }
   }
 
-  print("{if did_replace { "Replaced" } else { "Added" }} {word}.\n")
-  print(reports.case_table(Table.of(compared, ruled)))
+  done = if did_replace { "Replaced" } else { "Added" }
+  print("{done} {word}.\n{reports.case_table(Table.of(compared, ruled))}")
   0
 }
 
