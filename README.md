@@ -4,7 +4,7 @@ Makes case tables, fill-in exercises and an answer key for this week's Finnish n
 from the school's older Python module. The forms come from spelling rules that are compiled into
 finite-state transducers and composed, and each form is checked against the old module's.
 
-It has 96 nouns of 20 inflection types, in 11 cases, singular and plural.
+It has 96 nouns of 20 inflection types, in 11 cases, singular and plural, and you can add your own.
 
 ## Running it
 Build it with `stet build -o tmp/nouns`, which needs Python 3.11 or later and a C compiler. Keep the
@@ -32,8 +32,38 @@ the key's matches the students' before you mark. A ruling that frees an answer, 
 give other exercises when you write the sheets again, and so another code. Any other ruling keeps
 the exercises and the code, so mark with the newest key that matches.
 
-The exit code is 1 if something needs your attention, such as an unknown noun, a refused ruling or
-a dispute that `compare` found open. It's 2 for a wrong command line or a file that can't be used.
+The exit code is 1 if something needs your attention, such as an unknown noun, a refused noun or
+ruling, or a dispute that `compare` found open. It's 2 for a wrong command line or a file that can't
+be used.
+
+## Adding a noun
+Give the headword and a textbook's three forms: the genitive singular, the partitive singular and
+the partitive plural. Then give the Kotus type, the gradation letter if there is one, and the meaning.
+
+    tmp/nouns add kaupunki kaupungin kaupunkia kaupunkeja --type 5 --gradation G --meaning town
+    tmp/nouns add rauta+tie rautatien rautatietä rautateitä --type 19 --meaning railway
+    tmp/nouns remove kaupunki
+
+`add` prints the noun's table, and from then on it works like any other. If the rules don't make one
+of your forms, it says what they make instead and saves nothing. Add a noun again to replace it. A
+word that the old module has can't be added.
+
+In a compound, put a plus before the last part, unless it has a hyphen there as *linja-auto* does.
+Only that part is inflected, so give its type and gradation. Other commands take the word without
+the plus.
+
+Your nouns are kept in the rulings file. One that an edit there has spoiled is reported as faulty
+until you replace or remove it. Rulings outlast their noun, and count again once it's back.
+
+These are the limits:
+- **Only some types are covered:** 1, 2, 3, 5, 6, 7, 9, 10, 11, 12, 18, 19, 24, 26, 27, 33, 38, 39, 41
+  and 48. So *mies* (42) and *lapsi* (29) can't be added. Gradation is covered in types 1, 5, 7, 9,
+  10, 27, 33, 41 and 48. Give type 27, like *käsi*, the gradation F.
+- **A wrong type that makes the same three forms isn't caught,** and `compare` can't find it either,
+  since both sides use your type. *Vapaa* is type 17, but passes as 18 and gets *vapaahan* for
+  *vapaaseen*. So read the table that `add` prints.
+- A noun that's only plural (*housut*), or is of type 5 but ends in a consonant (*golf*), is refused.
+  So is *aie*, which the rules take for *aika*. A compound's first part is never inflected.
 
 ## Ruling on a disagreement
 If only one side gives a form, that answer stays out of the tables, the exercises and the key until
@@ -42,13 +72,13 @@ you've ruled on each such form. `compare` lists them.
     tmp/nouns rule meri partitive singular --right merta --wrong mertä
 
 Rulings are kept in rulings.json in the current folder, or in the file that `--rulings` names. Rule
-again to change your mind. If the named file doesn't exist, `rule` makes it, while `table`, `sheets`,
-`explain` and `compare` stop with exit code 2.
+again to change your mind. If the named file doesn't exist, `rule` and `add` make it, while the
+other commands stop with exit code 2.
 
 **Run it from the folder that has your rulings.json, or name the file with `--rulings`.** From any
 other folder it finds no rulings, and doesn't say so. Disputed answers are held back again, forms
-that you supplied are missing from the key, and those that you overruled are back in it. A ruling
-made there starts a second file.
+that you supplied are missing from the key, and those that you overruled are back in it. Your own
+nouns are unknown. A ruling or a noun that's added there starts a second file.
 
 Ten answers are in dispute at the start, because the old module was written with three shortcuts. It
 gives *mertä* and *vertä*, leaves the apostrophe out of *rei'issä* and its like, and lacks the rare
@@ -66,14 +96,14 @@ of the letters a to z, å, ä and ö, with an apostrophe or a hyphen only betwee
 else checks its spelling, and `explain` can't show how it's made. `compare` lists these rulings too,
 with `both sides` or `neither side`.
 
-## Adding a noun or a rule
-Nouns are in legacy/taivutus.py, and rules in src/finnish.rules. The notation is described at the
+## Changing the dictionary or a rule
+Its nouns are in legacy/taivutus.py, and rules in src/finnish.rules. The notation is described at the
 top of src/notation.stet. Both files are built into the program, so build it again and run `compare`.
 A new rule also needs a line in `worked_steps`, in src/grammar.tests.
 
 Read a new noun's table yourself too, since `compare` can't find a mistake that both sides make.
-They share its type, so *kana* entered as type 10 gets *kanien* from both. Neither knows compounds,
-so *rautatie* would get *rautatiessa*. Mend the entry, or correct such forms with `--overrule`.
+They share its type, so *kana* entered as type 10 gets *kanien* from both. The dictionary can't mark
+a compound, so *rautatie* would get *rautatiessa* there. Use `add` for those.
 
 ## What's proved
 The two sides are the noun's transducer and the old module. The proofs take what each gives as it
@@ -91,17 +121,24 @@ laid out as text or HTML.
   nominative singular, and nothing else is. Given tables of different nouns, each gets the number
   asked for or all that it has, and nothing is asked twice.
 - **The comparison.** A noun has one cell for each case and number, with all of each side's forms
-  for it and no others. `compare` passes only if every headword that the old module lists was
-  compared and no dispute is open. It exits with 1 only for an open dispute or a refused noun.
-  The forms that are picked for its list are just those that are disputed or have a ruling.
+  for it and no others. `compare` passes only if every headword that the old module lists, and
+  every noun that you added, was compared and no dispute is open. It exits with 1 only for an open
+  dispute or a refused noun. The forms that are picked for its list are just those that are disputed or have a ruling.
 - **Looking a noun up.** One that's found is the word that was looked up, with the stem, type,
-  gradation and meaning of its entry. A word is unknown exactly when the dictionary lacks it.
+  gradation and meaning of its entry. Your entry is used only if the old module has none. A word is
+  unknown exactly when the dictionary lacks it and you haven't added it.
+- **Added nouns.** One is used or saved only if its transducer makes the headword and your three
+  forms. In `table` and `sheets`, it comes from its entry in the file that was read. That a good
+  noun is accepted, and the other reasons for refusing one, are only tested.
+- **Adding, replacing and removing.** Only `add` saves a noun, and only `remove` drops one, the one
+  that it names. The contents that are prepared for the file keep every ruling, and give every other
+  word the entry that it had. That the Python's answers for those stay the same is only tested.
 - **Rulings.** Only the `rule` command saves any, and it saves just the verdicts that were typed, for
   that noun, case and number. Adding one makes it count, and changes the ruling on no other form.
-  The contents that are prepared for the file have all its earlier rulings and then the new ones.
-  Loading gives what the file holds, and takes no failure but a missing file for having no rulings.
-  If the file that `--rulings` names can't be read, `table`, `sheets`, `explain` and `compare` stop
-  with code 2, print no results and save no sheets.
+  The contents that are prepared for the file have its nouns, all its earlier rulings and then the
+  new ones. Loading gives what the file holds, and takes no failure but a missing file for having no
+  rulings. If the file that `--rulings` names can't be read, every command but `rule` and `add` stops
+  with code 2, prints no results and saves no sheets.
 - **What may be ruled on.** Nothing is saved unless each form is disputed or has a ruling, or with
   `--overrule` is given by both sides or is a word that's ruled right. What counts as a word is
   only tested.
@@ -118,8 +155,11 @@ laid out as text or HTML.
   marking rare forms, and where a supplied form goes among the common ones.
 - Tidying the spelling of typed words and of the old module's forms, which changes none of its
   present forms.
+- Finding an added noun's stem, and splitting a compound. Every noun of the dictionary is also added
+  as a compound's last part, and has to get its own forms on both sides.
 - That a faulty entry is reported and doesn't stop the run, on odd values in the real Python.
-- That the options are the ones that get used, the messages, and the order and totals of `compare`.
+- That the options are the ones that get used, the messages, the order of `list` and `compare`,
+  and the totals.
 - The sheet's code: that both pages have the same one, and that other exercises get another. Two
   different sheets have about one chance in a billion of sharing one.
 - That a ruling which neither frees an answer nor takes one out keeps the exercises and the code.
@@ -127,6 +167,7 @@ laid out as text or HTML.
   cut at each change. Several faults in one run aren't all tried.
 
 ## What's checked on every run
-Each dictionary entry that's used is validated, and its stem has to give back its headword. No page
-may replace the rulings file: that check is proved to come before every save, and what it finds is
-only tested. Nothing is proved about the Python.
+Each entry that's used is validated, and its stem has to give back its headword. An added noun's
+three forms are checked each time too, which is why the proof about them holds. No page may replace
+the rulings file: that check is proved to come before every save, and what it finds is only tested.
+Nothing is proved about the Python.
