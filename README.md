@@ -123,7 +123,8 @@ laid out as text or HTML.
 - **The comparison.** A noun has one cell for each case and number, with all of each side's forms
   for it and no others. `compare` passes only if every headword that the old module lists, and
   every noun that you added, was compared and no dispute is open. It exits with 1 only for an open
-  dispute or a refused noun. The forms that are picked for its list are just those that are disputed or have a ruling.
+  dispute or a refused noun. The forms that are picked for its list are just those that are
+  disputed or have a ruling.
 - **Looking a noun up.** One that's found is the word that was looked up, with the stem, type,
   gradation and meaning of its entry. Your entry is used only if the old module has none. A word is
   unknown exactly when the dictionary lacks it and you haven't added it.
@@ -156,7 +157,8 @@ laid out as text or HTML.
 - Tidying the spelling of typed words and of the old module's forms, which changes none of its
   present forms.
 - Finding an added noun's stem, and splitting a compound. Every noun of the dictionary is also added
-  as a compound's last part, and has to get its own forms on both sides.
+  as a compound's last part, and has to get its own forms on both sides, apart from the old module's
+  second weak stem of *ruoka*.
 - That a faulty entry is reported and doesn't stop the run, on odd values in the real Python.
 - That the options are the ones that get used, the messages, the order of `list` and `compare`,
   and the totals.
