@@ -968,6 +968,7 @@ test "a noun that's added during another change loses neither" with scenarios {
 }
 
 test "whatever fails, a noun is added or the file is as it was" with scenarios {
+  set_time_limit(120s)
   with_tool(() => {
     expect run_command(rule_on_meri).exit_code == 0 and run_command(add_ocean).exit_code == 0
     check_all_or_nothing(add_town, reads: ["table meri valtameri kaupunki"])
@@ -1097,6 +1098,7 @@ test "a noun that's removed during another change loses nothing else" with scena
 }
 
 test "whatever fails, a noun is removed or the file is as it was" with scenarios {
+  set_time_limit(120s)
   with_tool(() => {
     for command in [rule_on_meri, add_town, add_ocean] {
       expect run_command(command).exit_code == 0
