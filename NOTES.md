@@ -1,11 +1,8 @@
 # Notes
 
 ## Open questions
-- **Is an added noun that has lost its shape in the file faulty, or is the file damaged?** Here a
-  wrong value makes that noun faulty. A missing or unknown field, or a type that isn't a whole
-  number, makes the file damaged, as it does in a ruling.
-- **Should type 27 imply gradation F?** Kotus gives käsi no letter, but the old module gives it F.
-  Here `add` needs the F too, and without it says that the rules make käti.
+- **Do your students ever see the key?** Here it's taken to be yours alone, so `--no-rare` leaves the
+  rare forms in it. Without them, a student who wrote kauppain would be marked wrong, against rule 2.
 
 ## What must always hold
 1. A form that the rules and the old module disagree on is not in the key until I have ruled on it.
@@ -25,6 +22,8 @@
 12. Adding, replacing or removing a noun changes no other noun's answers.
 13. No command loses a ruling, or a noun that I didn't replace or remove, even if two run at once or
     one is cut short.
+14. `--no-rare` never takes a form that isn't rare out of a table, and never leaves an answer blank.
+15. The exercises, their order and the sheet's code are the same with `--no-rare` as without it.
 
 ## Other rules
 - Typed words are matched without regard to capitals or a †, and a noun that's named twice is used
@@ -59,6 +58,9 @@
   and no added nouns. A damaged file stops every command with 2, and isn't overwritten.
 - Rare forms are listed last. A form that I supply isn't marked rare, and comes after the other
   common forms. The order of the rest means nothing.
+- With `--no-rare`, `table` and tables.html leave out the forms marked †, even one that I ruled
+  right, and keep the rest in order. An answer that has only rare forms keeps them all. A table has
+  the note on † only if it shows one. The option isn't saved, and other commands refuse it with 2.
 - `explain` shows only forms that the rules make, and says if the form is held back or ruled wrong.
 - `add` exits with 1 and saves nothing if the old module has the headword, even with a faulty entry;
   if the headword isn't the letters a to z, å, ä and ö, with a plus or hyphen only between two
@@ -68,10 +70,14 @@
 - The meaning is kept as I typed it. A plus in one of my three forms is ignored.
 - The rules take an added noun's stem from its headword, type and gradation. The old module gets
   that stem too, and takes the weak one from my genitive. My three forms aren't rulings.
+- An entry of mine with type 27 and no gradation counts as having F, even if it's already in the
+  file. One of the old module's doesn't.
 - Type 18 takes a stem in aa, ee, ii, uu, yy, ää, ai, ei, oi or äi.
 - A noun is the same noun wherever its pluses are, so rautatie replaces rauta+tie.
 - `list` and `compare` put added nouns last, in the order added, and a replaced one keeps its place.
 - A saved entry is tidied and checked at each use as `add` would do it, and is faulty if `add` would
   refuse it. It can still be replaced or removed. Of two entries for one word, the last counts.
+- A saved entry that has lost its shape, by a missing or unknown field or a type that isn't a whole
+  number, makes the file damaged.
 - If the old module gains a word that I added, my entry is passed over in silence. It stays in the
   file until I remove it.
