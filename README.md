@@ -58,7 +58,7 @@ until you replace or remove it. Rulings outlast their noun, and count again once
 These are the limits:
 - **Only some types are covered:** 1, 2, 3, 5, 6, 7, 9, 10, 11, 12, 18, 19, 24, 26, 27, 33, 38, 39, 41
   and 48. So *mies* (42) and *lapsi* (29) can't be added. Gradation is covered in types 1, 5, 7, 9,
-  10, 27, 33, 41 and 48. Give type 27, like *käsi*, the gradation F.
+  10, 27, 33, 41 and 48. Type 27, like *käsi*, gets gradation F if you give it none.
 - **A wrong type that makes the same three forms isn't caught,** and `compare` can't find it either,
   since both sides use your type. *Vapaa* is type 17, but passes as 18 and gets *vapaahan* for
   *vapaaseen*. So read the table that `add` prints.

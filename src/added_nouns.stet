@@ -91,7 +91,9 @@ pub fn AddedNoun.fault(self) -> Text? {
 
 // Returns the entry that the old module would have for the last part, which is still to be checked.
 pub fn AddedNoun.entry(self) -> Entry {
-  letter = @gradation.upper_ascii()
+  // Dictionaries give type 27 no letter, since all its nouns have gradation F.
+  implies_f = @kotus_type == NounType.kasi.kotus and @gradation.is_empty()
+  letter: Text = if implies_f { Gradation.t_d.letter } else { @gradation.upper_ascii() }
   var stem = @last_part()
   if NounType.all.first_where(each => each.kotus == @kotus_type) is some(kind) {
     stem = vowel_stem(stem, kind)

@@ -133,7 +133,7 @@ fn fault(own: AddedNoun) -> Text {
 
 test "the first misfit is named, with what the rules make instead" {
   for (line, why) in [
-    ("susi suten sutaa sutia 27", "nominative singular suti, not susi"),
+    ("susi suten sutaa sutia 27", "genitive singular suden, not suten"),
     ("nalle nallen nallea nalleja 7", "nominative singular nalli, not nalle"),
     ("kaupunki kaupungin kaupunkea kaupunkia 5", "genitive singular kaupunkin, not kaupungin"),
     ("kone konen konetta koneita 48", "genitive singular koneen, not konen"),
@@ -144,6 +144,27 @@ test "the first misfit is named, with what the rules make instead" {
   ] {
     expect fault(added_noun(line)) == "the rules make the {why}"
   }
+}
+
+test "an added noun of type 27 with no gradation is the same on both sides as with F" {
+  line = each("susi suden sutta susia 27", "kuu+kausi kuukauden kuukautta kuukausia 27")
+  (bare, with_f) = (added_noun(line), added_noun("{line} F"))
+  expect Compared.of(bare.word(), [bare]).cells == Compared.of(bare.word(), [with_f]).cells
+}
+
+test "F isn't implied in place of another letter, in another type, or in the old module" {
+  expect fault(added_noun("susi suden sutta susia 27 C")) == "the stem has no tt for gradation C"
+  expect fault(added_noun("lahti lahden lahtea lahtia 7"))
+    == "the rules make the genitive singular lahten, not lahden"
+
+  OldModule.lookup.answer_next(Entry {
+    kotus_type: 27,
+    gradation: "",
+    stem: "käte",
+    english: "hand",
+  })
+
+  expect Compared.of("käsi") fails :faulty("its stem and type make the basic form käti")
 }
 
 test "an added entry gets the dictionary's checks, and some of its own" {

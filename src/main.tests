@@ -892,6 +892,44 @@ test "a noun is added, and its table is printed" with scenarios {
   })
 }
 
+const add_month = "add kuu+kausi kuukauden kuukautta kuukausia --type 27 --meaning month"
+
+const month_table = """
+  kuukausi (month)
+               singular     plural
+  nominative   kuukausi     kuukaudet
+  genitive     kuukauden    kuukausien / kuukautten†
+  partitive    kuukautta    kuukausia
+  inessive     kuukaudessa  kuukausissa
+  elative      kuukaudesta  kuukausista
+  illative     kuukauteen   kuukausiin
+  adessive     kuukaudella  kuukausilla
+  ablative     kuukaudelta  kuukausilta
+  allative     kuukaudelle  kuukausille
+  essive       kuukautena   kuukausina
+  translative  kuukaudeksi  kuukausiksi
+  † correct, but rare
+
+  """
+
+test "a noun of type 27 is added without its F" with scenarios {
+  with_tool(() => {
+    expect run_command(add_month) == CommandResult { stdout: "Added kuukausi.\n{month_table}" }
+    expect run_command("table kuukausi") == CommandResult { stdout: month_table }
+  })
+}
+
+test "one that's in the file without its F works as it would with it" with scenarios {
+  commands = ["list", "compare", "table susi", "explain susi suden"]
+  with_tool(() => {
+    write_nouns(["susi suden sutta susia 27 F"])
+    with_f = commands.map(command => run_command(command))
+    write_nouns(["susi suden sutta susia 27"])
+    expect commands.map(command => run_command(command)) == with_f
+    expect added_rows() == ["susi a meaning type 27, like käsi, with gradation F, added by you"]
+  })
+}
+
 test "a noun that's refused saves nothing" with scenarios {
   has_file = each(false, true)
   with_tool(() => {
