@@ -5,8 +5,8 @@ import ./nouns { Noun }
 import ./rulings { Rulings, Verdict }
 import ./slots { Slot }
 
-// Only `settle` makes an Answer, and tables, exercises and the key get their forms from nothing
-// else.
+// Every Answer comes from `settle`, and tables, exercises and the key get their forms from nothing
+// else. Only a table may show one with fewer forms, by `without_rare_forms`.
 pub type Answer { pub readonly forms: List<Form> }
   claim @forms.size > 0
 
@@ -134,6 +134,13 @@ pub fn Answer.text(self) -> Text {
   @forms.map(form => if form.is_rare { "{form.text}†" } else { form.text }).join(" / ")
 }
 
+// An answer that has only rare forms keeps them, since a blank would teach nothing.
+fn Outcome.without_rare_forms(self) -> Outcome {
+  :settled(answer) = self else return self
+  common = answer.forms.filter(form => not form.is_rare)
+  if common.is_empty() { self } else { :settled(Answer { forms: common }) }
+}
+
 // A noun's table, with the teacher's rulings applied.
 pub type Table { pub readonly noun: Noun, pub readonly outcomes: Map<Slot, Outcome> }
   claim every slot: Slot { @outcomes.has(slot) }
@@ -189,6 +196,13 @@ pub fn Table.outcome(self, slot: Slot) -> read Outcome {
   claim @outcomes.get(slot) == result
 
   @outcomes.get(slot) else panic("every slot has a cell")
+}
+
+// Returns the table that students are shown.
+pub fn Table.shown(self, no_rare: Bool) -> Table {
+  if not no_rare { return self }
+  outcomes = Map.of(@outcomes.entry_list(), entry => (entry.key, entry.value.without_rare_forms()))
+  Table { noun: @noun, outcomes }
 }
 
 pub fn Table.has_rare_form(self) -> Bool {

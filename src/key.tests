@@ -93,3 +93,19 @@ test "every form that's printed is understood when it's typed back" {
     }
   }
 }
+
+// Each letter of `forms` is a form that both sides give, and the capitals are rare.
+fn without_rare(forms: Str, verdicts: [(Text, Verdict)]) -> Text {
+  by_rules = forms.chars.map(letter => Form { text: "{letter}", is_rare: letter is 'A'..='Z' })
+  cell = Cell { slot: partitive, by_rules, by_old_module: by_rules.map(form => form.text) }
+  shown(settle("meri", cell, ruled(verdicts)).without_rare_forms())
+}
+
+// The common forms stay in their order, with any that the teacher supplied.
+expect without_rare("bXaY", []) == "b / a"
+expect without_rare("aX", [("X", :right), ("c", :right)]) == "a / c"
+expect without_rare("aX", [("a", :wrong), ("c", :right)]) == "c"
+
+// No answer is left blank, and one that's out of the key stays out.
+expect without_rare("aYX", [("a", :wrong)]) == "Y† / X†"
+expect without_rare("aX", [("a", :wrong), ("X", :wrong)]) == "none"

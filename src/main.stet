@@ -80,7 +80,7 @@ data Options {
 
 type Command =
   | list  // list the nouns in the dictionary, and yours
-  | table(nouns: Words)  // print each noun's case table
+  | table(nouns: Words, Display)  // print each noun's case table
   | sheets(nouns: Words, Worksheet)  // write case tables, exercises and an answer key
   | explain(noun: Text, form: Text)  // show each change that makes a form
   | compare  // check every form of every noun against the old module
@@ -88,6 +88,10 @@ type Command =
   // add a noun of your own, or replace one
   | add(headword: Text, genitive: Text, partitive: Text, partitive_plural: Text, Details)
   | remove(noun: Text)  // remove a noun that you added
+
+data Display {
+  no_rare: Bool,  // leave out the rare forms
+}
 
 data Worksheet {
   out: cli.File?,         // the folder to write in (default: sheets)
@@ -195,11 +199,12 @@ fn list(added: [AddedNoun]) -> u8 {
   found.exit_code()
 }
 
-fn print_tables(words: [Text], ruled: Rulings) -> u8 {
+fn print_tables(words: [Text], no_rare: Bool, ruled: Rulings) -> u8 {
   claim before reports.case_table(table) { table.noun.agrees_with(ruled.nouns) }
 
   found = find_typed(words, ruled.nouns)
-  print(found.nouns.map(each => reports.case_table(Table.of(each, ruled))).join("\n"))
+  tables = found.nouns.map(each => Table.of(each, ruled).shown(no_rare))
+  print(tables.map(table => reports.case_table(table)).join("\n"))
   found.exit_code()
 }
 
@@ -479,7 +484,8 @@ fn run(options: Options) -> u8 {
   must_exist = options.rulings is not none
   match options.command {
     :list => list(load_rulings(rulings_file, must_exist).nouns)
-    :table(words) => print_tables(words, load_rulings(rulings_file, must_exist))
+    :table(words, display) =>
+      print_tables(words, display.no_rare, load_rulings(rulings_file, must_exist))
     :sheets(words, sheet) =>
       write_sheets(words, sheet, load_rulings(rulings_file, must_exist), rulings_file)
     :explain(noun, form) =>
