@@ -14,6 +14,7 @@ folder nouns.foreign beside the program.
     tmp/nouns table kauppa käsi          # case tables, on the screen
     tmp/nouns sheets kauppa käsi meri    # tables.html, exercises.html and key.html, in sheets/
     tmp/nouns sheets talo --case illative --case genitive --per-noun 3 --seed 2 --out sheets/week2
+    tmp/nouns sheets kauppa hammas --no-rare
     tmp/nouns explain kauppa kaupan      # each change in turn
     tmp/nouns compare                    # every form of every noun, against the old module
 
@@ -26,6 +27,15 @@ Print the pages from a browser. The explanation looks like this:
       kaupan                    spelling             The ending joins the stem.
 
 Where several forms are correct, the key lists them all, with † after a rare one.
+
+To spare beginners the rare forms, give `table` or `sheets` the option `--no-rare`:
+
+    tmp/nouns table kauppa hammas --no-rare
+
+The tables then have *hampaiden / hampaitten*, without *hammasten†*. If your rulings have left an
+answer with only rare forms, they stay. The exercises and their code don't change. **Nor does the
+key,** which keeps the rare forms so that a student who writes one isn't marked wrong. The option is
+for that run alone.
 
 The exercises and the key have the same code under their titles, such as "Sheet 7KD2QX". Check that
 the key's matches the students' before you mark. A ruling that frees an answer, or takes one out, can

@@ -98,6 +98,7 @@ data Worksheet {
   cases: List<Case>,      // ask only for this case
   per_noun: PerNoun = 4,  // exercises for each noun
   seed: Int = 1,          // another number gives other exercises
+  no_rare: Bool,          // leave the rare forms out of the tables
 }
 
 Worksheet is cli.Cli { out as "--out FOLDER", cases as "--case" }
@@ -241,7 +242,10 @@ fn write_sheets(words: [Text], sheet: Worksheet, ruled: Rulings, rulings_file: P
   folder: Path = if sheet.out is some(out) { out.path() } else { "sheets" }
   loses_rulings = sheets.would_replace(folder, rulings_file) catch e { fail cannot_write("{e}") }
   if loses_rulings { fail cannot_write("a page would replace your rulings file") }
-  sheets.save(folder, tables, chosen) catch e { fail cannot_write("{e}") }
+
+  // The exercises came from the whole tables, so the key still accepts a rare form.
+  shown = tables.map(table => table.shown(sheet.no_rare))
+  sheets.save(folder, shown, chosen) catch e { fail cannot_write("{e}") }
 
   for line in sheets.held_back(tables) { print("Left out: {line}\n") }
   counts =

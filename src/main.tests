@@ -1285,3 +1285,70 @@ test "other commands refuse --no-rare" with scenarios {
     expect read_file("rulings.json") is none
   })
 }
+
+test "sheets with no rare forms still say what's held back" with scenarios {
+  with_tool(() => {
+    expect run_command("sheets talo meri --no-rare") == CommandResult {
+      stdout: "Left out: meri partitive singular (awaits a ruling)\n"
+        + "Wrote tables.html, exercises.html and key.html: 2 nouns, 8 exercises.\n",
+    }
+  })
+}
+
+test "a student who writes a rare form that the tables left out isn't marked wrong" with scenarios {
+  with_tool(() => {
+    expect run_command("sheets kauppa hammas --case genitive --no-rare").exit_code == 0
+    expect page("sheets/tables.html").contains(">hampaiden / hampaitten<")
+    expect not page("sheets/tables.html").contains("†")
+    expect page("sheets/key.html").contains("<b>hampaiden / hampaitten / hammasten†</b>")
+  })
+}
+
+// Does to tables.html what the teacher did by hand.
+fn crossed_out(html: Str) -> Text {
+  sections = html.split_text("<section>").map(section => {
+    var text = "{section}"
+    for cell in section.split_text(`<td lang="fi">`).list()[1..] {
+      answer = cell.cut('<').0
+      kept = answer.split_text(" / ").filter(form => not form.ends_with("†"))
+      if kept.size > 0 { text = text.replace(">{answer}<", ">{kept.join(" / ")}<") }
+    }
+
+    if text.contains("†<") {
+      text
+    } else {
+      text.replace("<p class='note'>† correct, but rare</p>", "")
+    }
+  })
+
+  sections.join("<section>")
+}
+
+test "for every noun, --no-rare changes only the rare forms in the tables" with scenarios {
+  set_time_limit(120s)
+  words = "{OldModule.headwords().join(" ")} kuukausi kaappi"
+  options = each("--per-noun 99", "--seed 7 --case genitive --case illative --per-noun 2")
+  with_tool(() => {
+    for command in [
+      add_month,
+      strike_hampaisiin,
+      "rule omena partitive plural --right omenoja",
+      "rule kala genitive plural --overrule --wrong kalojen --right kalojenkin",
+      "rule kissa genitive plural --overrule --wrong kissojen --wrong kissain",
+    ] {
+      expect run_command(command).exit_code == 0
+    }
+
+    unchanged = ["sheets/exercises.html", "sheets/key.html", "rulings.json"]
+    result = run_command("sheets {words} {options}")
+    (whole_tables, before) = (page("sheets/tables.html"), unchanged.map(path => page(path)))
+
+    expect run_command("sheets {words} {options} --no-rare") == result
+    expect unchanged.map(path => page(path)) == before
+    tables = page("sheets/tables.html")
+    expect tables == crossed_out(whole_tables)
+    expect tables.count("†") == 2  // These are in hampaihin† and its table's note.
+    expect read_printed_tables(run_command("table {words} --no-rare").stdout)
+      == read_tables_page(tables)
+  })
+}

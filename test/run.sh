@@ -50,6 +50,13 @@ cmp sheets/exercises.html handed_out.html
 sheet_code=$(grep -E -o 'Sheet [A-Z0-9]{6}<' handed_out.html)
 expect_count sheets/key.html "$sheet_code" 1
 
+# Leaving out the rare forms changes the tables alone.
+expect_exit 0 sheets $nouns --per-noun 99 --no-rare --out beginners
+expect_count sheets/tables.html '† correct, but rare' 36
+expect_count beginners/tables.html '†' 0
+cmp sheets/exercises.html beginners/exercises.html
+cmp sheets/key.html beginners/key.html
+
 # A slip in the name of the rulings file leaves nothing behind.
 expect_exit 2 --rulings rulngs.json sheets $nouns --out week2
 expect_text err rulngs.json
