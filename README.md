@@ -14,7 +14,6 @@ folder nouns.foreign beside the program.
     tmp/nouns table kauppa käsi          # case tables, on the screen
     tmp/nouns sheets kauppa käsi meri    # tables.html, exercises.html and key.html, in sheets/
     tmp/nouns sheets talo --case illative --case genitive --per-noun 3 --seed 2 --out sheets/week2
-    tmp/nouns sheets kauppa hammas --no-rare
     tmp/nouns explain kauppa kaupan      # each change in turn
     tmp/nouns compare                    # every form of every noun, against the old module
 
@@ -31,6 +30,7 @@ Where several forms are correct, the key lists them all, with † after a rare o
 To spare beginners the rare forms, give `table` or `sheets` the option `--no-rare`:
 
     tmp/nouns table kauppa hammas --no-rare
+    tmp/nouns sheets kauppa hammas --no-rare
 
 The tables then have *hampaiden / hampaitten*, without *hammasten†*. If your rulings have left an
 answer with only rare forms, they stay. The exercises and their code don't change. **Nor does the
@@ -125,8 +125,12 @@ laid out as text or HTML.
   that both sides give and have no ruling. This holds for the whole program, from the Python's
   answers and the loaded rulings.
 - **The tables.** Each one, printed or saved, has its answers decided in that same way, and each
-  exercise has its table's answer. An answer is held back only while a disputed form has no ruling,
-  or if no form is left that wasn't ruled wrong. The forms that are marked rare come last.
+  exercise has its table's answer, before any rare forms are left out. An answer is held back only
+  while a disputed form has no ruling, or if no form is left that wasn't ruled wrong. The forms that
+  are marked rare come last.
+- **Leaving out rare forms.** With `--no-rare`, each answer in a table has just its forms that aren't
+  marked rare, in the same order, or all of its forms if every one is rare. So none is left blank.
+  Without the option, no form is left out. Either way, the exercises are chosen from the whole tables.
 - **Choosing exercises.** Any settled answer in the chosen cases is a candidate, except the
   nominative singular, and nothing else is. Given tables of different nouns, each gets the number
   asked for or all that it has, and nothing is asked twice.
@@ -139,8 +143,9 @@ laid out as text or HTML.
   gradation and meaning of its entry. Your entry is used only if the old module has none. A word is
   unknown exactly when the dictionary lacks it and you haven't added it.
 - **Added nouns.** One is used or saved only if its transducer makes the headword and your three
-  forms. In `table` and `sheets`, it comes from its entry in the file that was read. That a good
-  noun is accepted, and the other reasons for refusing one, are only tested.
+  forms. In `table` and `sheets`, it comes from its entry in the file that was read, with the
+  gradation that you gave, or F if you gave type 27 none. That a good noun is accepted, and the other
+  reasons for refusing one, are only tested.
 - **Adding, replacing and removing.** Only `add` saves a noun, and only `remove` drops one, the one
   that it names. The contents that are prepared for the file keep every ruling, and give every other
   word the entry that it had. That the Python's answers for those stay the same is only tested.
@@ -174,6 +179,8 @@ laid out as text or HTML.
   and the totals.
 - The sheet's code: that both pages have the same one, and that other exercises get another. Two
   different sheets have about one chance in a billion of sharing one.
+- That `--no-rare` changes nothing in exercises.html, key.html or what `sheets` prints, and that a
+  table has its note on † only if it shows one. These are tested on the whole dictionary.
 - That a ruling which neither frees an answer nor takes one out keeps the exercises and the code.
 - Writing the files: two runs at once, each single fault that the simulated disk has, and a power
   cut at each change. Several faults in one run aren't all tried.

@@ -91,6 +91,13 @@ pub fn AddedNoun.fault(self) -> Text? {
 
 // Returns the entry that the old module would have for the last part, which is still to be checked.
 pub fn AddedNoun.entry(self) -> Entry {
+  // It has the letter that she gave, or F if she gave type 27 none.
+  claim if @kotus_type == 27 and @gradation == "" {
+    result.gradation == "F"
+  } else {
+    result.gradation == @gradation.upper_ascii()
+  }
+
   // Dictionaries give type 27 no letter, since all its nouns have gradation F.
   implies_f = @kotus_type == NounType.kasi.kotus and @gradation.is_empty()
   letter: Text = if implies_f { Gradation.t_d.letter } else { @gradation.upper_ascii() }

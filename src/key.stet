@@ -134,8 +134,19 @@ pub fn Answer.text(self) -> Text {
   @forms.map(form => if form.is_rare { "{form.text}†" } else { form.text }).join(" / ")
 }
 
+// It has just the common forms of the whole answer, in order. With none, it's as it was.
+spec fn Outcome.is_common_part_of(self, whole: Outcome) -> Bool {
+  if whole is :settled(answer) and answer.forms.any(form => not form.is_rare) {
+    self is :settled(part) and part.forms == answer.forms.filter(form => not form.is_rare)
+  } else {
+    self == whole
+  }
+}
+
 // An answer that has only rare forms keeps them, since a blank would teach nothing.
 fn Outcome.without_rare_forms(self) -> Outcome {
+  claim result.is_common_part_of(self)
+
   :settled(answer) = self else return self
   common = answer.forms.filter(form => not form.is_rare)
   if common.is_empty() { self } else { :settled(Answer { forms: common }) }
@@ -198,8 +209,28 @@ pub fn Table.outcome(self, slot: Slot) -> read Outcome {
   @outcomes.get(slot) else panic("every slot has a cell")
 }
 
+// It's the whole table, or with `no_rare` the common part of each of its answers.
+pub spec fn Table.shows(self, whole: Table, no_rare: Bool) -> Bool {
+  @noun == whole.noun and every slot, outcome in whole.outcomes {
+    @outcomes.get(slot) is some(shown)
+      and if no_rare { shown.is_common_part_of(outcome) } else { shown == outcome }
+  }
+}
+
 // Returns the table that students are shown.
 pub fn Table.shown(self, no_rare: Bool) -> Table {
+  claim result.shows(self, no_rare)
+
+  // No answer is left blank, loses a form that isn't rare, or gains a form.
+  claim every slot: Slot {
+    if @outcomes.get(slot) is some(:settled(answer)) {
+      result.outcomes.get(slot) is some(:settled(kept))
+        and kept.forms.size > 0
+        and answer.forms.all(form => form.is_rare or kept.forms.has(form))
+        and kept.forms.all(form => answer.forms.has(form))
+    }
+  }
+
   if not no_rare { return self }
   outcomes = Map.of(@outcomes.entry_list(), entry => (entry.key, entry.value.without_rare_forms()))
   Table { noun: @noun, outcomes }

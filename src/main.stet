@@ -19,14 +19,35 @@ spec fn is_current(table: Table) -> Bool {
     and any Compared.of returned compared { table.is_from(compared, ruled) }
 }
 
-// Each table that's printed or saved has what `settle` gives under the teacher's rulings, and each
-// exercise has its answer from one of those tables.
-claim before reports.case_table(table) { is_current(table) }
+spec fn Command.has_no_rare(self) -> Bool {
+  match self {
+    :table(_, display) => display.no_rare
+    :sheets(_, sheet) => sheet.no_rare
+    else => false
+  }
+}
+
+// The table shows a current one, and leaves out rare forms just if the command says --no-rare.
+spec fn is_shown_as_asked(table: Table, whole: Table) -> Bool {
+  is_current(whole) and any cli.read<Options>(_, _, _, _, _) returned options {
+    table.shows(whole, options.command.has_no_rare())
+  }
+}
+
+// Each table that's printed or saved shows what `settle` gives under the teacher's rulings. The
+// exercises and their answers come from the whole tables, with or without --no-rare.
+claim before reports.case_table(table) {
+  any Table.of returned whole { is_shown_as_asked(table, whole) }
+}
 
 claim before sheets.save(_, tables, chosen) {
-  (every table in tables { is_current(table) }) and every exercise in chosen {
-    any table in tables { exercise.is_from(table) }
-  }
+  last exercises.choose(whole, _, _, _) returned drawn
+    and chosen == drawn
+    and tables.size == whole.size
+    and (every at, table in tables { is_shown_as_asked(table, whole[at]) })
+    and every exercise in chosen {
+      any table in whole { exercise.is_from(table) }
+    }
 }
 
 // Each noun on the sheets is the old module's, or else is from its entry in the file that was read.
@@ -204,8 +225,8 @@ fn print_tables(words: [Text], no_rare: Bool, ruled: Rulings) -> u8 {
   claim before reports.case_table(table) { table.noun.agrees_with(ruled.nouns) }
 
   found = find_typed(words, ruled.nouns)
-  tables = found.nouns.map(each => Table.of(each, ruled).shown(no_rare))
-  print(tables.map(table => reports.case_table(table)).join("\n"))
+  printed = found.nouns.map(each => reports.case_table(Table.of(each, ruled).shown(no_rare)))
+  print(printed.join("\n"))
   found.exit_code()
 }
 
