@@ -116,48 +116,52 @@ They share its type, so *kana* entered as type 10 gets *kanien* from both. The d
 a compound, so *rautatie* would get *rautatiessa* there. Use `add` for those.
 
 ## What's proved
-The two sides are the noun's transducer and the old module. The proofs take what each gives as it
-is, so they don't show that it's good Finnish. They end where the answers are handed over to be
-laid out as text or HTML.
+The two sides are the spelling rules and the old module. The proofs take what each gives as it is,
+so they don't show that it's good Finnish. They also stop short of three jobs, which are only tested:
+- handing each command the words and options that you typed, apart from `--no-rare`, and passing on
+  its exit code
+- laying out the answers as text or HTML
+- writing the files, once their contents have been worked out
 
-- **The key.** For each exercise that's saved, every form that only one side gives has a ruling. Its
-  answer has exactly the forms that were last ruled right for that noun, case and number, and those
-  that both sides give and have no ruling. This holds for the whole program, from the Python's
-  answers and the loaded rulings.
-- **The tables.** Each one, printed or saved, has its answers decided in that same way, and each
+These rules are proved:
+- **The key.** An exercise is set only if each form that just one side gives for it has a ruling.
+  Its answer has exactly the forms that you last ruled right for that noun, case and number, and
+  those that both sides give and that have no ruling.
+- **The tables.** Their answers are decided in the same way, on the screen and on the page. Each
   exercise has its table's answer, before any rare forms are left out. An answer is held back only
-  while a disputed form has no ruling, or if no form is left that wasn't ruled wrong. The forms that
-  are marked rare come last.
+  while a disputed form has no ruling, or if all its forms are ruled wrong. The forms that are
+  marked rare come last.
 - **Leaving out rare forms.** With `--no-rare`, each answer in a table has just its forms that aren't
   marked rare, in the same order, or all of its forms if every one is rare. So none is left blank.
   Without the option, no form is left out. Either way, the exercises are chosen from the whole tables.
-- **Choosing exercises.** Any settled answer in the chosen cases is a candidate, except the
-  nominative singular, and nothing else is. Given tables of different nouns, each gets the number
-  asked for or all that it has, and nothing is asked twice.
-- **The comparison.** A noun has one cell for each case and number, with all of each side's forms
-  for it and no others. `compare` passes only if every headword that the old module lists, and
-  every noun that you added, was compared and no dispute is open. It exits with 1 only for an open
-  dispute or a refused noun. The forms that are picked for its list are just those that are
-  disputed or have a ruling.
-- **Looking a noun up.** One that's found is the word that was looked up, with the stem, type,
-  gradation and meaning of its entry. Your entry is used only if the old module has none. A word is
-  unknown exactly when the dictionary lacks it and you haven't added it.
-- **Added nouns.** One is used or saved only if its transducer makes the headword and your three
-  forms. In `table` and `sheets`, it comes from its entry in the file that was read, with the
-  gradation that you gave, or F if you gave type 27 none. That a good noun is accepted, and the other
-  reasons for refusing one, are only tested.
-- **Adding, replacing and removing.** Only `add` saves a noun, and only `remove` drops one, the one
-  that it names. The contents that are prepared for the file keep every ruling, and give every other
-  word the entry that it had. That the Python's answers for those stay the same is only tested.
-- **Rulings.** Only the `rule` command saves any, and it saves just the verdicts that were typed, for
-  that noun, case and number. Adding one makes it count, and changes the ruling on no other form.
-  The contents that are prepared for the file have its nouns, all its earlier rulings and then the
-  new ones. Loading gives what the file holds, and takes no failure but a missing file for having no
-  rulings. If the file that `--rulings` names can't be read, every command but `rule` and `add` stops
-  with code 2, prints no results and saves no sheets.
-- **What may be ruled on.** Nothing is saved unless each form is disputed or has a ruling, or with
-  `--overrule` is given by both sides or is a word that's ruled right. What counts as a word is
-  only tested.
+- **Choosing exercises.** They're drawn from all the answers in the chosen cases that aren't held
+  back, except the nominative singular. Each noun gets the number asked for, or all that it has, and
+  nothing is asked twice. This relies on a noun that you name twice being used once, which is only
+  tested.
+- **The comparison.** Each noun is compared in every case and number, on all of each side's forms.
+  `compare` passes only if every noun of the old module's and of yours was compared, and no dispute
+  is open. It exits with 1 only for an open dispute or a refused noun. It lists just the forms that
+  are disputed or have a ruling.
+- **Looking a noun up.** You get the word that you asked for, and it's unknown exactly when the old
+  module lacks it and you haven't added it. If the old module has it, its stem, type, gradation and
+  meaning come from there, and never from your entry.
+- **Added nouns.** One is used or saved only if the rules make its headword and your three forms. In
+  `table` and `sheets`, it comes from its entry in your file, with the gradation that you gave, or F
+  if you gave type 27 none. It's only tested that it has the type and meaning that you gave, that a
+  good noun is accepted, and that one is refused for the other reasons.
+- **Adding, replacing and removing.** Only `add` saves a noun. Only `remove` drops one, and just the
+  one that you name. The file's new contents keep every ruling, and every other noun's entry. That
+  the old module's forms for those nouns stay the same is only tested.
+- **Rulings.** Only `rule` saves any, and it saves just the verdicts that you gave, for that noun,
+  case and number. A new ruling counts, and changes the ruling on no other form. The file's new
+  contents keep all your nouns and earlier rulings.
+- **Reading your file.** `table` and `sheets` use what the file holds, and go on without it only if
+  it's missing. A damaged file stops the other commands too, but that isn't proved. If the file that
+  `--rulings` names is missing or can't be opened, every command but `rule` and `add` stops with
+  code 2, prints no results and saves no sheets.
+- **What may be ruled on.** Nothing is saved unless each form is disputed or already has a ruling.
+  With `--overrule`, it may also be one that both sides give, or any word that you rule right. What
+  counts as a word is only tested.
 
 ## What's only tested
 - That the forms are good Finnish. They're tested against hand-written forms for each type and
@@ -175,8 +179,7 @@ laid out as text or HTML.
   as a compound's last part, and has to get its own forms on both sides, apart from the old module's
   second weak stem of *ruoka*.
 - That a faulty entry is reported and doesn't stop the run, on odd values in the real Python.
-- That the options are the ones that get used, the messages, the order of `list` and `compare`,
-  and the totals.
+- The messages, the order of `list` and `compare`, and the totals.
 - The sheet's code: that both pages have the same one, and that other exercises get another. Two
   different sheets have about one chance in a billion of sharing one.
 - That `--no-rare` changes nothing in exercises.html, key.html or what `sheets` prints, and that a
