@@ -64,3 +64,65 @@ README.md or NOTES.md names each of these gaps. Each was tried, and can get a st
    --right talosa` gives *talossa / talosa*.
 7. **Should you be told when your entry is passed over?** If the old module has the word, even with
    another type and meaning, `table` and `list` show its entry and don't mention yours.
+
+## 2027-01-06, second review, at 35414aa
+Tried on the built program, where the first review didn't look:
+- All 11 cases of the 96 nouns, about 70 entries for `add` (mostly beginners' words, with names and
+  weekdays), and the reasons in 16 explanations. Again, the Finnish is judged without a dictionary.
+- 600 random rulings and removals, with the three pages read back after each and checked against a
+  separate model, with and without `--no-rare`. The answers and the codes were always right.
+- Rulings files that were merged, had a key twice or misspelled, or were in another encoding. Each was
+  read in full, or refused and left as it was.
+- Odd paths and links for `--out`, linked pages, closed or full output, a moved program, stray Python
+  files and settings, a stalled or killed Python, a word of 20,000 letters, and a rebuild after
+  editing the dictionary. Only a killed or starved Python gave a panic, and no sheets were written.
+
+There's no browser on this machine, so nobody has yet seen the pages as they print. There are three
+small bugs. The first review's two are still open.
+
+### Bugs
+1. **A name loses its capital, so the key's answer is misspelled.**
+
+       add Suomi Suomen Suomea Suomia --type 7 --meaning Finland
+       sheets Suomi --case inessive
+
+   The key should have *Mikä Suomessa on parasta?*, or else `add` should refuse a name. With a small
+   letter, the word means the language. Both commands exit with 0, and the key has *Mikä suomessa on
+   parasta?* The students' table and hint lack the capital too, and *Helsinki* gets *helsingissä*. No
+   ruling can mend it: `rule Suomi inessive singular --overrule --right Suomessa` answers "the key has
+   suomessa". NOTES.md says that typed words are matched without regard to capitals, but not that
+   they're printed without them, and names aren't among README.md's limits.
+
+2. **Pages that are links leave exercises beside another sheet's key.**
+
+       nouns sheets talo --out sheets/week1
+       for page in tables key exercises; do ln -s week1/$page.html sheets/; done
+       nouns sheets kala
+
+   All three pages in sheets/week1 should be replaced, or none, since NOTES.md rules out exercises
+   beside another sheet's key even after a run that's cut short. The run exits with 0 and no warning.
+   sheets/week1 then has *talo*'s exercises (Sheet CWGJFV) with *kala*'s tables and key (Sheet CR21F6),
+   and *talo*'s key is gone. The codes do show the mismatch.
+
+3. **An explanation calls *perjantai* a word of one syllable.**
+
+       add perjantai perjantain perjantaita perjantaita --type 18 --meaning Friday
+       explain perjantai perjantaihin
+
+   The form and the type are right, and the reason should be true of the word, which has three
+   syllables and isn't a compound. The step for the singular says "In a word of one syllable, the
+   illative ends in -hVn." README.md's own *rautatie* gets that reason too, where it's true only of
+   the last part.
+
+### For the owner to decide
+1. **What about nouns whose gradation is optional?** This widens the first review's gap 5. *Vihko*
+   (notebook) is rightly *vihon* or *vihkon*, *vihossa* or *vihkossa*, and so on. Added as type 1 with
+   D it gets only the first of each pair, and without D only the second. So 14 of its 22 answers lack
+   a correct form, none is disputed, and mending it takes 14 runs of `rule --overrule`. *Nahka* is alike.
+2. **Should a sheet with no exercises replace the last one?** Add *amatööri* (type 5), and run `sheets
+   amatööri --case inessive`. Both answers await a ruling, so the folder's pages are replaced by a
+   sheet with nothing to fill in. It says "0 exercises", but exits with 0. When no noun can be used,
+   the folder is left alone and the exit code is 1.
+3. **Do you need `--out` to follow a link inside sheets/?** If sheets/usb is a link to a folder
+   elsewhere, `--out sheets/usb` exits with 2, saying "access is denied" and advising a change to
+   package.stet. The same link works from outside sheets/. Nothing is lost.
