@@ -1352,3 +1352,32 @@ test "for every noun, --no-rare changes only the rare forms in the tables" with 
       == read_tables_page(tables)
   })
 }
+
+const add_finland = "add Suomi Suomen Suomea Suomia --type 7 --meaning Finland"
+
+const finland_table = """
+  Suomi (Finland)
+               singular  plural
+  nominative   Suomi     Suomet
+  genitive     Suomen    Suomien
+  partitive    Suomea    Suomia
+  inessive     Suomessa  Suomissa
+  elative      Suomesta  Suomista
+  illative     Suomeen   Suomiin
+  adessive     Suomella  Suomilla
+  ablative     Suomelta  Suomilta
+  allative     Suomelle  Suomille
+  essive       Suomena   Suomina
+  translative  Suomeksi  Suomiksi
+
+  """
+
+test "a name keeps its capital" with scenarios {
+  with_tool(() => {
+    expect run_command(add_finland) == CommandResult { stdout: "Added Suomi.\n{finland_table}" }
+    expect run_command("sheets Suomi --case inessive").exit_code == 0
+    expect page("sheets/key.html").contains("Mikä <b>Suomessa</b> on parasta?")
+    expect run_command("rule suomi inessive singular --overrule --right suomessa")
+      == CommandResult { stdout: "Suomi inessive singular: the key has Suomessa\n" }
+  })
+}
