@@ -24,6 +24,7 @@
     one is cut short.
 14. `--no-rare` never takes a form that isn't rare out of a table, and never leaves an answer blank.
 15. The exercises, their order and the sheet's code are the same with `--no-rare` as without it.
+16. Being a name changes nothing about a noun but its capitals.
 
 ## Other rules
 - Typed words are matched without regard to capitals or a †, and a noun that's named twice is used
@@ -67,7 +68,10 @@
   letters; if the meaning is blank or has a control character; if the entry fails the checks that
   the old module's get; or if the rules don't make the headword and my three forms. It names the
   first misfit, in that order, and what the rules make instead. A rare form fits.
-- The meaning is kept as I typed it. A plus in one of my three forms is ignored.
+- The meaning is kept as I typed it, and the file keeps my capitals, whether or not they make a name.
+  A plus in one of my three forms is ignored.
+- A name's form has a capital after its first hyphen if the headword has one after its first, and so
+  on. An explanation's steps, and a noun that's named on standard error, have small letters.
 - The rules take an added noun's stem from its headword, type and gradation. The old module gets
   that stem too, and takes the weak one from my genitive. My three forms aren't rulings.
 - An entry of mine with type 27 and no gradation counts as having F, even if it's already in the

@@ -62,6 +62,13 @@ In a compound, put a plus before the last part, unless it has a hyphen there as 
 Only that part is inflected, so give its type and gradation. Other commands take the word without
 the plus.
 
+For a name, begin the headword and all your forms with a capital.
+
+    tmp/nouns add Etelä-Suomi Etelä-Suomen Etelä-Suomea Etelä-Suomia --type 7 --meaning 'the south'
+
+It keeps that capital, and any that directly follows a hyphen in its headword, but no others. So do
+all its forms, even those that you supply by a ruling.
+
 Your nouns are kept in the rulings file. One that an edit there has spoiled is reported as faulty
 until you replace or remove it. Rulings outlast their noun, and count again once it's back.
 
@@ -72,6 +79,9 @@ These are the limits:
 - **A wrong type that makes the same three forms isn't caught,** and `compare` can't find it either,
   since both sides use your type. *Vapaa* is type 17, but passes as 18 and gets *vapaahan* for
   *vapaaseen*. So read the table that `add` prints.
+- **A name and a common noun can't share a spelling,** since matching ignores capitals. *Suomi* and
+  *suomi* are one noun, with the same rulings and sheet codes, and adding either replaces the other.
+  *Meri* can't be added, because the old module has *meri*.
 - A noun that's only plural (*housut*), or is of type 5 but ends in a consonant (*golf*), is refused.
   So is *aie*, which the rules take for *aika*. A compound's first part is never inflected.
 

@@ -1,5 +1,6 @@
 // The nouns that the teacher adds, and how a headword gives its stem.
 import json { Json }
+import unicode
 import ./nouns { Gradation, NounType }
 import ./old_module { Entry, LentEntry }
 import ./slots { Slot }
@@ -22,6 +23,34 @@ pub fn spelled(typed: Str) -> Text { nouns.normalize(typed.replace("+", "")) }
 
 // Returns the word that the noun is known by.
 pub fn AddedNoun.word(self) -> Text { spelled(@headword) }
+
+fn begins_with_capital(typed: Str) -> Bool {
+  nouns.tidy(typed.replace("+", "")).chars.first() is some(letter) and unicode.is_upper(letter)
+}
+
+fn AddedNoun.is_name(self) -> Bool {
+  [@headword, @genitive, @partitive, @partitive_plural].all(form => begins_with_capital(form))
+}
+
+// Gives a form the capitals of a name: at its start, and after each hyphen where the headword has
+// one. Parts are matched by their order, since a form that she supplied may be spelled otherwise.
+pub fn AddedNoun.written(self, form: Str) -> Text {
+  if not @is_name() { return form }
+  has_capital = @headword.split('-').map(part => begins_with_capital(part))
+  var parts = List<Text>()
+  for at, part in form.split('-').list() {
+    parts.push(if has_capital.get(at) == true { capitalized(part) } else { part })
+  }
+
+  parts.join("-")
+}
+
+// A letter such as ı stays small, since with I the form would read as another, which may be wrong.
+fn capitalized(word: Str) -> Text {
+  first = word.chars.first() else return word
+  capital = unicode.upper_char(first)
+  if unicode.lower_char(capital) == first { "{capital}{word[first.utf8_size()..]}" } else { word }
+}
 
 // Returns her entry for this word. In a file that was edited to have several, the last one counts.
 pub fn entry_for(added: [AddedNoun], word: Str) -> AddedNoun? {

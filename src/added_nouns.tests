@@ -1,3 +1,4 @@
+import ./fakes { added_noun }
 import ./old_module { OldModule }
 
 // Returns what the teacher would give for a noun of the dictionary.
@@ -36,4 +37,17 @@ test "a weak grade in the headword is strong in the stem" {
   ] {
     expect AddedNoun { ..as_added("talo"), headword, kotus_type, gradation }.entry().stem == stem
   }
+}
+
+const name = added_noun("Etelä-Suomi Etelä-Suomen Etelä-Suomea Etelä-Suomia 7")
+
+// A form that the teacher supplies, or edits into her file, needn't look like the headword.
+expect name.written("eteläsuomessa") == "Eteläsuomessa"
+expect name.written("ä-šuomi-a") == "Ä-Šuomi-a"
+expect name.written("-") == "-"
+expect name.written("ıso-ſuomi") == "ıso-ſuomi"
+
+test "capitals never turn one form into another" (start: Text, end: Text) {
+  form = nouns.normalize("{start}-{end}")
+  expect nouns.normalize(name.written(form)) == form
 }

@@ -77,7 +77,7 @@ test "each sentence calls for the form that's asked" {
   table = tables_of(["talo"])[0]
   filled = candidates(table, Case.all).map(each => {
     (before, after) = sentence(each.slot.case, each.slot.number)
-    "{before}{each.answer.text()}{after}"
+    "{before}{each.answer.text(each.noun)}{after}"
   })
 
   expect filled.join("\n") == """

@@ -130,8 +130,8 @@ fn offered(cell: Cell, ruled_on: [Text]) -> List<Form> {
 }
 
 // Returns the answer as it's printed, such as "kauppojen / kauppain†".
-pub fn Answer.text(self) -> Text {
-  @forms.map(form => if form.is_rare { "{form.text}†" } else { form.text }).join(" / ")
+pub fn Answer.text(self, noun: Noun) -> Text {
+  @forms.map(form => noun.written(form.text) + if form.is_rare { "†" } else { "" }).join(" / ")
 }
 
 // It has just the common forms of the whole answer, in order. With none, it's as it was.

@@ -24,7 +24,7 @@ fn ruled(verdicts: [(Text, Verdict)]) -> Rulings {
 
 fn shown(outcome: Outcome) -> Text {
   match outcome {
-    :settled(answer) => answer.text()
+    :settled(answer) => answer.text(Noun.find("meri"))
     :awaits_ruling => "awaits"
     :all_ruled_wrong => "none"
   }
@@ -86,9 +86,10 @@ test "a rare form comes after one that only the old module gives" {
 
 test "every form that's printed is understood when it's typed back" {
   for word in OldModule.headwords() {
+    noun = Noun.find(word)
     for cell in Compared.of(word).cells {
       for form in offered(cell, []) {
-        expect nouns.normalize(Answer { forms: [form] }.text()) == form.text
+        expect nouns.normalize(Answer { forms: [form] }.text(noun)) == form.text
       }
     }
   }

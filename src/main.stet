@@ -434,7 +434,7 @@ fn rule(noun: Str, slot: Slot, verdicts: Verdicts, file: Path) -> u8 {
     fail Stop { code: cannot_run, message: "can't save the rulings: {e}" }
   }
 
-  print(reports.ruling_result(word, cell, load_rulings(file)))
+  print(reports.ruling_result(compared.paradigm.noun, cell, load_rulings(file)))
   0
 }
 
@@ -465,16 +465,17 @@ fn add(own: AddedNoun, file: Path) -> u8 {
   }
 
   done = if did_replace { "Replaced" } else { "Added" }
-  print("{done} {word}.\n{reports.case_table(Table.of(compared, ruled))}")
+  table = Table.of(compared, ruled)
+  print("{done} {table.noun.title()}.\n{reports.case_table(table)}")
   0
 }
 
 fn cannot_add(own: AddedNoun, why: Str) -> Stop {
-  Stop { code: needs_attention, message: "can't add {own.headword}: {why}" }
+  Stop { code: needs_attention, message: "can't add {nouns.normalize(own.headword)}: {why}" }
 }
 
 fn remove(word: Str, file: Path) -> u8 {
-  rulings.remove_noun(file, word) catch e {
+  removed = rulings.remove_noun(file, word) catch e {
     fail if e is rulings.NotAdded {} {
       Stop { code: needs_attention, message: "{word}: you haven't added this noun" }
     } else {
@@ -482,7 +483,7 @@ fn remove(word: Str, file: Path) -> u8 {
     }
   }
 
-  print("Removed {word}.\n")
+  print("Removed {removed.written(word)}.\n")
   0
 }
 
@@ -519,10 +520,10 @@ fn run(options: Options) -> u8 {
     :rule(noun, case, number, verdicts) => rule(noun, Slot { case, number }, verdicts, rulings_file)
     :add(headword, genitive, partitive, partitive_plural, details) => {
       own = AddedNoun {
-        headword: nouns.normalize(headword),
-        genitive: nouns.normalize(genitive),
-        partitive: nouns.normalize(partitive),
-        partitive_plural: nouns.normalize(partitive_plural),
+        headword: nouns.tidy(headword),
+        genitive: nouns.tidy(genitive),
+        partitive: nouns.tidy(partitive),
+        partitive_plural: nouns.tidy(partitive_plural),
         kotus_type: details.kotus_type,
         gradation: details.gradation,
         meaning: details.meaning,

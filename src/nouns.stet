@@ -77,11 +77,14 @@ pub fn Noun.refusal(self, why: Str) -> Refusal {
   if @added is none { :faulty(why) } else { :faulty_addition(why) }
 }
 
-// Returns a word as the dictionary would spell it. Some keyboards type ä as two characters, or
-// curl an apostrophe, and a rare form that's copied from a table comes with its mark.
-pub fn normalize(typed: Str) -> Text {
-  unicode.nfc(unicode.lower(unicode.trim(typed.replace("†", "")))).replace("’", "'")
+// Some keyboards type ä as two characters, or curl an apostrophe, and a rare form that's copied
+// from a table comes with its mark.
+pub fn tidy(typed: Str) -> Text {
+  unicode.nfc(unicode.trim(typed.replace("†", ""))).replace("’", "'")
 }
+
+// Returns a word as the dictionary would spell it. All words are matched in this spelling.
+pub fn normalize(typed: Str) -> Text { tidy(unicode.lower(typed)) }
 
 pub fn is_letters(text: Str) -> Bool {
   not text.is_empty() and text.chars.all(letter => letters.chars.has(letter))
@@ -144,6 +147,12 @@ pub fn Noun.find(word: Str, added: [AddedNoun] = []) -> Noun {
 
 // Returns what comes before the stem. Only a compound that the teacher added has anything there.
 pub fn Noun.prefix(self) -> Text { @added?.prefix() else "" }
+
+// Returns a form as a reader sees it. Until then a name's forms have small letters, like any other.
+pub fn Noun.written(self, form: Str) -> Text { @added?.written(form) else form }
+
+// Returns the noun's word as a reader sees it.
+pub fn Noun.title(self) -> Text { @written(@word) }
 
 // Returns none for a noun that the old module has its own entry for.
 pub fn Noun.lent_entry(self) -> LentEntry? { @added?.lent_entry() }

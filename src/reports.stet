@@ -18,16 +18,16 @@ pub fn describe(noun: Noun) -> Text {
 
 pub fn vocabulary(known: [Noun]) -> Text {
   rows: List<List<Text>> = known.map(noun => [
-    noun.word,
+    noun.title(),
     noun.english,
     if noun.added is none { describe(noun) } else { "{describe(noun)}, added by you" },
   ])
   unicode.format_table(rows, [])
 }
 
-pub fn outcome_text(outcome: Outcome) -> Text {
+pub fn outcome_text(noun: Noun, outcome: Outcome) -> Text {
   match outcome {
-    :settled(answer) => answer.text()
+    :settled(answer) => answer.text(noun)
     :awaits_ruling => "(awaits a ruling)"
     :all_ruled_wrong => "(no accepted form)"
   }
@@ -36,12 +36,12 @@ pub fn outcome_text(outcome: Outcome) -> Text {
 pub fn case_table(table: Table) -> Text {
   var rows: List<List<Text>> = [["", "singular", "plural"]]
   for case in Case.all {
-    singular = outcome_text(table.outcome(Slot { case, number: :singular }))
-    plural = outcome_text(table.outcome(Slot { case, number: :plural }))
+    singular = outcome_text(table.noun, table.outcome(Slot { case, number: :singular }))
+    plural = outcome_text(table.noun, table.outcome(Slot { case, number: :plural }))
     rows.push([case.name, singular, plural])
   }
 
-  var text = "{table.noun.word} ({table.noun.english})\n{unicode.format_table(rows, [])}"
+  var text = "{table.noun.title()} ({table.noun.english})\n{unicode.format_table(rows, [])}"
   if table.has_rare_form() { text.add("{rare_note}\n") }
   text
 }
@@ -66,12 +66,12 @@ fn listed_forms(word: Str, cell: Cell, rulings: Rulings) -> List<Text> {
   forms
 }
 
-fn comparison_rows(word: Str, cell: Cell, rulings: Rulings) -> List<List<Text>> {
-  listed_forms(word, cell, rulings).map(form => [
-    "{word} {cell.slot.name()}",
-    form,
+fn comparison_rows(noun: Noun, cell: Cell, rulings: Rulings) -> List<List<Text>> {
+  listed_forms(noun.word, cell, rulings).map(form => [
+    "{noun.title()} {cell.slot.name()}",
+    noun.written(form),
     sides(cell.rules_give(form), cell.by_old_module.has(form)),
-    match rulings.verdict(word, cell.slot, form) {
+    match rulings.verdict(noun.word, cell.slot, form) {
       some(verdict) => "ruled {verdict.name}"
       none => "awaits a ruling"
     },
@@ -82,13 +82,13 @@ fn comparison_rows(word: Str, cell: Cell, rulings: Rulings) -> List<List<Text>> 
 pub fn comparison_report(all: [Compared], rulings: Rulings) -> Text {
   var rows = List<List<Text>>(), slots = 0, agreed = 0, waiting = 0
   for compared in all {
-    word = compared.paradigm.noun.word
+    noun = compared.paradigm.noun
     for cell in compared.cells {
-      listed = comparison_rows(word, cell, rulings)
+      listed = comparison_rows(noun, cell, rulings)
       slots += 1
       if listed.is_empty() { agreed += 1 }
       rows.append(listed)
-      if key.unruled(word, cell, rulings).size > 0 { waiting += 1 }
+      if key.unruled(noun.word, cell, rulings).size > 0 { waiting += 1 }
     }
   }
 
@@ -101,14 +101,15 @@ pub fn comparison_report(all: [Compared], rulings: Rulings) -> Text {
 }
 
 // Says where one slot stands after a ruling.
-pub fn ruling_result(word: Str, cell: Cell, rulings: Rulings) -> Text {
-  status = match key.settle(word, cell, rulings) {
-    :settled(answer) => "the key has {answer.text()}"
-    :awaits_ruling => "still awaits a ruling on {key.unruled(word, cell, rulings).join(", ")}"
+pub fn ruling_result(noun: Noun, cell: Cell, rulings: Rulings) -> Text {
+  unruled = key.unruled(noun.word, cell, rulings).map(form => noun.written(form))
+  status = match key.settle(noun.word, cell, rulings) {
+    :settled(answer) => "the key has {answer.text(noun)}"
+    :awaits_ruling => "still awaits a ruling on {unruled.join(", ")}"
     :all_ruled_wrong => "every form is ruled wrong, so it stays out of the key"
   }
 
-  "{word} {cell.slot.name()}: {status}\n"
+  "{noun.title()} {cell.slot.name()}: {status}\n"
 }
 
 pub fn explanation(noun: Noun, cell: Cell, form: Str, steps: Derivation, rulings: Rulings) -> Text {
@@ -119,7 +120,8 @@ pub fn explanation(noun: Noun, cell: Cell, form: Str, steps: Derivation, rulings
     rows.push(["  {change.result}", change.stage, change.reason])
   }
 
-  var text = "{noun.word} → {form} ({cell.slot.name()})\n{unicode.format_table(rows, [])}"
+  var text = "{noun.title()} → {noun.written(form)} ({cell.slot.name()})\n"
+  text.add(unicode.format_table(rows, []))
   if rulings.verdict(noun.word, cell.slot, form) == :wrong {
     text.add("You ruled this form wrong, so it isn't in the key.\n")
   } else if key.settle(noun.word, cell, rulings) is :awaits_ruling {

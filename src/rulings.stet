@@ -148,10 +148,17 @@ fn with_noun(contents: [u8]?, own: AddedNoun) -> List<u8> {
 pub data NotAdded {}
 
 // Drops the noun from what the file holds now. Its rulings stay, and count again if it comes back.
-pub fn remove_noun(file: Path, word: Str) {
+// Returns the entry that it had.
+pub fn remove_noun(file: Path, word: Str) -> AddedNoun {
   claim never uses files except [io.update]
 
-  io.update(file, contents => without_noun(contents, word))
+  var removed: AddedNoun? = none
+  io.update(file, contents => {
+    removed = added_nouns.entry_for(decode(contents).nouns, word)
+    without_noun(contents, word)
+  })
+
+  removed else panic("without_noun fails if there's no entry")
 }
 
 fn without_noun(contents: [u8]?, word: Str) -> List<u8> {

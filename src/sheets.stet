@@ -3,6 +3,7 @@ import io
 import markup
 import ./exercises { Exercise, sentence }
 import ./key { Outcome, Table }
+import ./nouns { Noun }
 import ./reports
 import ./slots { Case, Slot }
 
@@ -22,15 +23,15 @@ fn page(title: Str, body: Html) -> Html {
     """
 }
 
-fn table_cell(outcome: Outcome) -> Text {
-  if outcome is :settled(answer) { answer.text() } else { "(ask your teacher)" }
+fn table_cell(noun: Noun, outcome: Outcome) -> Text {
+  if outcome is :settled(answer) { answer.text(noun) } else { "(ask your teacher)" }
 }
 
 fn table_section(table: Table) -> Html {
   var rows = List<Html>()
   for case in Case.all {
-    singular = table_cell(table.outcome(Slot { case, number: :singular }))
-    plural = table_cell(table.outcome(Slot { case, number: :plural }))
+    singular = table_cell(table.noun, table.outcome(Slot { case, number: :singular }))
+    plural = table_cell(table.noun, table.outcome(Slot { case, number: :plural }))
     rows.push("""
       <tr><th>{case.name} <span class="hint">{case.meaning}</span></th>
       <td lang="fi">{singular}</td><td lang="fi">{plural}</td></tr>
@@ -41,7 +42,7 @@ fn table_section(table: Table) -> Html {
   note: Html = if table.has_rare_form() { "<p class='note'>{reports.rare_note}</p>" } else { "" }
   """
     <section>
-    <h2><span lang="fi">{table.noun.word}</span> <small>{table.noun.english}</small></h2>
+    <h2><span lang="fi">{table.noun.title()}</span> <small>{table.noun.english}</small></h2>
     <table><thead><tr><th></th><th>singular</th><th>plural</th></tr></thead><tbody>
     {rows}</tbody></table>
     {note}</section>
@@ -56,7 +57,7 @@ fn tables_page(tables: [Table]) -> Html {
 
 fn list_item(exercise: Exercise, in_blank: Html) -> Html {
   (before, after) = sentence(exercise.slot.case, exercise.slot.number)
-  hint = "{exercise.noun.word} ({exercise.noun.english}), {exercise.slot.name()}"
+  hint = "{exercise.noun.title()} ({exercise.noun.english}), {exercise.slot.name()}"
   """
     <li><span lang="fi">{before}{in_blank}{after}</span> <span class="hint">{hint}</span></li>
 
@@ -87,7 +88,8 @@ pub fn held_back(tables: [Table]) -> List<Text> {
   for table in tables {
     for slot, outcome in table.outcomes {
       if outcome is :settled(_) { continue }
-      lines.push("{table.noun.word} {slot.name()} {reports.outcome_text(outcome)}")
+      why = reports.outcome_text(table.noun, outcome)
+      lines.push("{table.noun.title()} {slot.name()} {why}")
     }
   }
 
@@ -95,7 +97,8 @@ pub fn held_back(tables: [Table]) -> List<Text> {
 }
 
 fn key_page(chosen: [Exercise], tables: [Table]) -> Html {
-  items = chosen.map(exercise => list_item(exercise, "<b>{exercise.answer.text()}</b>"))
+  items =
+    chosen.map(exercise => list_item(exercise, "<b>{exercise.answer.text(exercise.noun)}</b>"))
   held: List<Html> = held_back(tables).map(line => "<li>{line}</li>")
   left_out: Html = if held.is_empty() { "" } else { "<h2>Left out</h2><ul>{held}</ul>" }
   page(
