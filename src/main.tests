@@ -1462,3 +1462,32 @@ test "a name and its common noun are one noun, with one set of rulings" with sce
     expect added_rows() == ["Suomi Finland type 7, like ovi, added by you"]
   })
 }
+
+fn add_notebook(genitive: Str) -> CommandResult {
+  run_command("add vihko '{genitive}' vihkoa vihkoja --type 1 --gradation D --meaning notebook")
+}
+
+const notebook_table = """
+  vihko (notebook)
+               singular            plural
+  nominative   vihko               vihot / vihkot
+  genitive     vihon / vihkon      vihkojen
+  partitive    vihkoa              vihkoja
+  inessive     vihossa / vihkossa  vihoissa / vihkoissa
+  elative      vihosta / vihkosta  vihoista / vihkoista
+  illative     vihkoon             vihkoihin
+  adessive     viholla / vihkolla  vihoilla / vihkoilla
+  ablative     viholta / vihkolta  vihoilta / vihkoilta
+  allative     viholle / vihkolle  vihoille / vihkoille
+  essive       vihkona             vihkoina
+  translative  vihoksi / vihkoksi  vihoiksi / vihkoiksi
+
+  """
+
+test "with two genitives, vihko has both sets of forms" with scenarios {
+  genitive = each("vihon/vihkon", "vihkon/vihon", "vihon / vihkon")
+  with_tool(() => {
+    expect add_notebook(genitive) == CommandResult { stdout: "Added vihko.\n{notebook_table}" }
+    expect_everywhere("vihko", read_printed_tables(notebook_table))
+  })
+}
