@@ -236,3 +236,42 @@ test "a compound's forms have to be whole, and its parts marked" {
   expect fault(added_noun("rautatie rautatien rautatietä rautateitä 19"))
     == "the rules make the partitive singular rautatieta, not rautatietä"
 }
+
+// Returns an entry with the three forms that the rules make for this headword.
+fn fitting_entry(headword: Str, kotus_type: Int, gradation: Str) -> AddedNoun {
+  blank = added_noun("{headword} x x x {kotus_type} {gradation}")
+  paradigm = Paradigm.of(Noun.find(blank.word(), [blank]))
+  AddedNoun {
+    ..blank,
+    genitive: paradigm.forms(Slot { case: :genitive, number: :singular })[0].text,
+    partitive: paradigm.forms(Slot { case: :partitive, number: :singular })[0].text,
+    partitive_plural: paradigm.forms(Slot { case: :partitive, number: :plural })[0].text,
+  }
+}
+
+fn cells_of(own: AddedNoun) -> List<Cell> { Compared.of(own.word(), [own]).cells }
+
+test "two genitives give every form that either gives alone, and no other" {
+  set_time_limit(120s)
+  (kotus_type, vowel) = each((1, "o"), (5, "i"), (7, "i"), (9, "a"), (10, "a"))
+  gradation = each(nouns.Gradation.all)
+
+  // A lost k has rules of its own after ai, poi and ruo, and may leave an apostrophe.
+  start = if gradation is :k_lost { each("vih", "ai", "poi", "pika+ruo", "vaa") } else { "iso-la" }
+  headword = "{start}{gradation.strong}{vowel}"
+  graded = fitting_entry(headword, kotus_type, gradation.letter)
+  plain = fitting_entry(headword, kotus_type, "")
+  both = cells_of(AddedNoun { ..graded, genitive: "{graded.genitive}/{plain.genitive}" })
+  expect cells_of(AddedNoun { ..graded, genitive: "{plain.genitive}/{graded.genitive}" }) == both
+
+  (with_it, without_it) = (cells_of(graded), cells_of(plain))
+  for at, cell in both {
+    forms = Set.of(with_it[at].by_rules + without_it[at].by_rules).keys()
+    expect cell.by_rules
+      == forms.filter(form => not form.is_rare) + forms.filter(form => form.is_rare)
+    expect cell.by_old_module
+      == Set.of(with_it[at].by_old_module + without_it[at].by_old_module).keys()
+    expect cell.disputed()
+      .all(form => (with_it[at].disputed() + without_it[at].disputed()).has(form))
+  }
+}
