@@ -18,13 +18,14 @@
 9. A ruling that neither frees an answer nor takes one out changes no exercise, nor their order, nor
    the sheet's code.
 10. The exercises and the key from one run carry the same code.
-11. An added noun is used only if the rules make its headword and all three forms that I gave.
+11. An added noun is used only if the rules make its headword and all the forms that I gave.
 12. Adding, replacing or removing a noun changes no other noun's answers.
 13. No command loses a ruling, or a noun that I didn't replace or remove, even if two run at once or
     one is cut short.
 14. `--no-rare` never takes a form that isn't rare out of a table, and never leaves an answer blank.
 15. The exercises, their order and the sheet's code are the same with `--no-rare` as without it.
 16. Being a name changes nothing about a noun but its capitals.
+17. With two genitives, the rules give every form that they give with either alone, and no other.
 
 ## Other rules
 - Typed words are matched without regard to capitals or a †, and a noun that's named twice is used
@@ -73,7 +74,11 @@
 - A name's form has a capital after its first hyphen if the headword has one after its first, and so
   on. An explanation's steps, and a noun that's named on standard error, have small letters.
 - The rules take an added noun's stem from its headword, type and gradation. The old module gets
-  that stem too, and takes the weak one from my genitive. My three forms aren't rulings.
+  that stem too, and takes a weak one from each genitive of mine. My three forms aren't rulings.
+- There may be spaces around the slash between two genitives. Any refusal by `add` also quotes each
+  word of mine that has a slash, apart from the meaning, which may have one.
+- With two genitives, `list` names the gradation as usual. `explain` shows a form as it would with
+  just the genitive that gives it, and with the gradation if both do.
 - An entry of mine with type 27 and no gradation counts as having F, even if it's already in the
   file. One of the old module's doesn't.
 - Type 18 takes a stem in aa, ee, ii, uu, yy, ää, ai, ei, oi or äi.

@@ -62,6 +62,15 @@ In a compound, put a plus before the last part, unless it has a hyphen there as 
 Only that part is inflected, so give its type and gradation. Other commands take the word without
 the plus.
 
+If the gradation is optional, give both genitives, in either order:
+
+    tmp/nouns add vihko vihon/vihkon vihkoa vihkoja --type 1 --gradation D --meaning notebook
+
+Each answer then has the forms with the gradation and then those without, as in *vihossa / vihkossa*.
+This is for types 1, 5, 7, 9 and 10, with a gradation letter. The rules have to make one genitive
+with the gradation and the other without, and any other use of the slash is refused. So other
+missing variants, such as *vuuan* from *vuoka*, need `--overrule`.
+
 For a name, begin the headword and all your forms with a capital.
 
     tmp/nouns add Etelä-Suomi Etelä-Suomen Etelä-Suomea Etelä-Suomia --type 7 --meaning 'the south'

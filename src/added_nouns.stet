@@ -29,7 +29,8 @@ fn begins_with_capital(typed: Str) -> Bool {
 }
 
 fn AddedNoun.is_name(self) -> Bool {
-  [@headword, @genitive, @partitive, @partitive_plural].all(form => begins_with_capital(form))
+  [@headword, @partitive, @partitive_plural].all(form => begins_with_capital(form))
+    and @genitive.split('/').all(form => begins_with_capital(form))
 }
 
 // Gives a form the capitals of a name: at its start, and after each hyphen where the headword has
@@ -109,10 +110,22 @@ pub fn AddedNoun.given_forms(self) -> List<(Slot, Text)> {
   ]
 }
 
-// Says what's wrong with the headword or the meaning, beyond what every entry is checked for.
+// Where the gradation is optional she gives two genitives, in either order, as in vihon/vihkon.
+pub fn AddedNoun.two_genitives(self) -> (Text, Text)? {
+  (first, second) = @genitive.cut('/')
+  rest = try second
+  (spelled(first), spelled(rest))
+}
+
+// Says what's wrong with what she gave, beyond what every entry is checked for.
 pub fn AddedNoun.fault(self) -> Text? {
   if not @parts().all(part => nouns.is_letters(part)) {
     return "the headword has to be of a to z, å, ä and ö, with + or - only between two letters"
+  }
+
+  may_have_two = @kotus_type is 1 | 5 | 7 | 9 | 10 and not @gradation.is_empty()
+  if @two_genitives() is not none and not may_have_two {
+    return "two genitives need type 1, 5, 7, 9 or 10, and a gradation letter"
   }
 
   if @meaning.has_controls() { "the meaning has a control character" } else { none }
@@ -141,11 +154,14 @@ pub fn AddedNoun.entry(self) -> Entry {
   Entry { kotus_type: @kotus_type, gradation: letter, stem, english: @meaning }
 }
 
-// Returns what the old module needs in order to inflect the noun. The weak stem is her genitive's.
+// Returns what the old module needs in order to inflect the noun. Each of her genitives gives it a
+// weak stem, and one without the gradation comes last.
 pub fn AddedNoun.lent_entry(self) -> LentEntry {
   prefix = @prefix()
-  weak_stem = spelled(@genitive).trim_prefix(prefix).trim_suffix("n")
-  LentEntry { prefix, entry: @entry(), weak_stem }
+  entry = @entry()
+  stems = @genitive.split('/').map(form => "{spelled(form).trim_prefix(prefix).trim_suffix("n")}")
+  weak_stems = stems.sorted_by(stem => stem == entry.stem)
+  LentEntry { prefix, entry, weak_stems }
 }
 
 // The stem comes from the headword, so that a slip in one of her forms is blamed on that form. It's

@@ -35,9 +35,20 @@ pub type Compared { pub readonly paradigm: Paradigm, pub readonly cells: List<Ce
 
 spec fn fits(paradigm: Paradigm, own: AddedNoun) -> Bool {
   makes(paradigm, Slot { case: :nominative, number: :singular }, own.headword)
-    and makes(paradigm, Slot { case: :genitive, number: :singular }, own.genitive)
+    and fits_genitive(paradigm, own)
     and makes(paradigm, Slot { case: :partitive, number: :singular }, own.partitive)
     and makes(paradigm, Slot { case: :partitive, number: :plural }, own.partitive_plural)
+}
+
+// Of two genitives, one is made with the gradation and the other without it.
+spec fn fits_genitive(paradigm: Paradigm, own: AddedNoun) -> Bool {
+  slot = Slot { case: :genitive, number: :singular }
+  (first, second) = own.two_genitives() else return makes(paradigm, slot, own.genitive)
+  any graded in paradigm.forms_with(paradigm.noun.alternation, slot) {
+    any plain in paradigm.forms_with(none, slot) {
+      (graded.text, plain.text) == (first, second) or (graded.text, plain.text) == (second, first)
+    }
+  }
 }
 
 spec fn makes(paradigm: Paradigm, slot: Slot, typed: Str) -> Bool {
@@ -88,6 +99,15 @@ fn first_misfit(paradigm: Paradigm, own: AddedNoun) -> Text? {
   claim (result is none) == fits(paradigm, own)
 
   for (slot, given) in own.given_forms() {
+    if slot.case is :genitive and own.two_genitives() is some((first, second)) {
+      graded = paradigm.forms_with(paradigm.noun.alternation, slot).map(form => form.text)
+      plain = paradigm.forms_with(none, slot).map(form => form.text)
+      if graded.has(first) and plain.has(second) { continue }
+      if graded.has(second) and plain.has(first) { continue }
+      both = "{graded.join(" or ")} with the gradation and {plain.join(" or ")} without it"
+      return "the rules make the {slot.name()} {both}"
+    }
+
     made = paradigm.forms(slot).map(form => form.text)
     if not made.has(given) {
       return "the rules make the {slot.name()} {made.join(" or ")}, not {given}"

@@ -1,6 +1,6 @@
 // Builds the transducers for finnish.rules, and inflects nouns with them.
 import ./notation
-import ./nouns { Gradation, Noun, NounType }
+import ./nouns { Alternation, Gradation, Noun, NounType }
 import ./slots { Slot }
 import ./transducer { Symbol, Transducer }
 
@@ -44,11 +44,9 @@ fn symbol(name: Str) -> Symbol {
 }
 
 // Returns what the rules start from, such as #kau<B>ppa<kala><singular><genitive>#.
-fn input_for(noun: Noun, slot: Slot) -> List<Symbol> {
+fn input_for(noun: Noun, alternation: Alternation?, slot: Slot) -> List<Symbol> {
   var names: List<Text> = noun.stem.char_list().map(letter => "{letter}")
-  if noun.alternation is some(alternation) {
-    names.insert(alternation.at, "<{alternation.gradation.letter}>")
-  }
+  if alternation is some(marked) { names.insert(marked.at, "<{marked.gradation.letter}>") }
 
   names.insert(0, "#")
   names.append(["<{noun.kind.model}>", "<{slot.number.name}>", "<{slot.case.name}>", "#"])
@@ -73,21 +71,31 @@ pub type Paradigm { pub readonly noun: Noun, transducer: Transducer }
 pub fn Paradigm.of(take noun: Noun) -> Paradigm {
   claim result.noun == noun
 
-  var whole = transducer.accepting(Slot.all().map(slot => input_for(noun, slot)))
+  inputs = noun.alternations().flat_map(each => Slot.all().map(slot => input_for(noun, each, slot)))
+  var whole = transducer.accepting(inputs)
   for stage in finnish.stages { whole = whole.compose(stage.transducer) }
   Paradigm { noun, transducer: whole }
 }
 
+// Returns the forms for just one of the noun's alternations.
+pub fn Paradigm.forms_with(self, alternation: Alternation?, slot: Slot) -> List<Form> {
+  prefix = @noun.prefix()
+  @transducer.apply(input_for(@noun, alternation, slot)).map(output => form_of(prefix, output))
+}
+
 // Returns every form that the rules allow, with the rare ones last.
 pub fn Paradigm.forms(self, slot: Slot) -> List<Form> {
-  prefix = @noun.prefix()
-  forms = @transducer.apply(input_for(@noun, slot)).map(output => form_of(prefix, output))
+  var forms = List<Form>()
+  for alternation in @noun.alternations() {
+    for form in @forms_with(alternation, slot) { forms.push_unique(form) }
+  }
+
   forms.sorted_by(form => form.is_rare)
 }
 
 // What a word looks like after one rule has changed it.
 pub data Change { result: Text, stage: Text, reason: Text }
-pub data Derivation { start: Text, changes: List<Change> }
+pub data Derivation { alternation: Alternation?, start: Text, changes: List<Change> }
 
 // Writes a half-made word for a reader, as in kauppa+singular+genitive or kauppa+n.
 fn show(symbols: [Symbol]) -> Text {
@@ -123,7 +131,15 @@ fn Draft.after(self, stage: Stage, rule: Rule) -> List<Draft> {
 // Applies the rules one at a time, and returns the changes that lead to this form. Returns none if
 // the rules don't give it in this slot.
 pub fn derive(noun: Noun, slot: Slot, form: Str) -> Derivation? {
-  input = input_for(noun, slot)
+  for alternation in noun.alternations() {
+    if derive_with(noun, alternation, slot, form) is some(derivation) { return derivation }
+  }
+
+  none
+}
+
+fn derive_with(noun: Noun, alternation: Alternation?, slot: Slot, form: Str) -> Derivation? {
+  input = input_for(noun, alternation, slot)
   var drafts: List<Draft> = [Draft { symbols: input, changes: [] }]
   for stage in finnish.stages {
     for rule in stage.rules { drafts = drafts.flat_map(draft => draft.after(stage, rule)) }
@@ -132,5 +148,5 @@ pub fn derive(noun: Noun, slot: Slot, form: Str) -> Derivation? {
   prefix = noun.prefix()
   finished = try drafts.first_where(draft => form_of(prefix, draft.symbols).text == form)
   changes = finished.changes.map(change => Change { ..change, result: "{prefix}{change.result}" })
-  Derivation { start: "{prefix}{show(input)}", changes }
+  Derivation { alternation, start: "{prefix}{show(input)}", changes }
 }

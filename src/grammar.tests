@@ -222,9 +222,8 @@ fn ModelGrammar.visible(self, symbols: [u8], noun: Noun) -> Text {
 // Returns every way through the rules.
 fn ModelGrammar.paths(self, noun: Noun, slot: Slot) -> List<ModelPath> {
   input = @input(noun, slot)
-  var paths: List<ModelPath> = [
-    ModelPath { symbols: input, steps: Derivation { start: @visible(input, noun), changes: [] } },
-  ]
+  steps = Derivation { alternation: noun.alternation, start: @visible(input, noun), changes: [] }
+  var paths: List<ModelPath> = [ModelPath { symbols: input, steps }]
   for rule in @rules { paths = paths.flat_map(path => @extend(path, rule, noun)) }
   paths
 }

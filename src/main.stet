@@ -470,8 +470,12 @@ fn add(own: AddedNoun, file: Path) -> u8 {
   0
 }
 
+// Whatever has a slash is quoted, since the first fault that's found may not name it.
 fn cannot_add(own: AddedNoun, why: Str) -> Stop {
-  Stop { code: needs_attention, message: "can't add {nouns.normalize(own.headword)}: {why}" }
+  given = [own.headword, own.genitive, own.partitive, own.partitive_plural, own.gradation]
+  slashed = given.filter(text => text.has('/'))
+  quote = if slashed.is_empty() { "" } else { " (you gave {slashed.join(" and ")})" }
+  Stop { code: needs_attention, message: "can't add {nouns.normalize(own.headword)}: {why}{quote}" }
 }
 
 fn remove(word: Str, file: Path) -> u8 {

@@ -148,6 +148,12 @@ pub fn Noun.find(word: Str, added: [AddedNoun] = []) -> Noun {
 // Returns what comes before the stem. Only a compound that the teacher added has anything there.
 pub fn Noun.prefix(self) -> Text { @added?.prefix() else "" }
 
+// Returns each way in which the noun is inflected: with its gradation, and then without it if the
+// teacher gave a genitive for that too.
+pub fn Noun.alternations(self) -> List<Alternation?> {
+  if @added?.two_genitives() is none { [@alternation] } else { [@alternation, none] }
+}
+
 // Returns a form as a reader sees it. Until then a name's forms have small letters, like any other.
 pub fn Noun.written(self, form: Str) -> Text { @added?.written(form) else form }
 

@@ -58,7 +58,7 @@ _spare_lock = threading.Lock()
 
 def _inflect_lent(word, case, is_plural, lent):
     entry, last_part = lent.entry, word.removeprefix(lent.prefix)
-    row = (entry.kotus_type, entry.gradation, entry.stem, lent.weak_stem, entry.english)
+    row = (entry.kotus_type, entry.gradation, entry.stem, " ".join(lent.weak_stems), entry.english)
     with _spare_lock:
         spare = _spare_module()
         spare.STEMS = {last_part: row}

@@ -6,7 +6,7 @@ pub data Entry { kotus_type: Int, gradation: Text, stem: Text, english: Text }
 
 // An entry that stands in for the whole dictionary during one call. It's for what follows the
 // prefix, which is inflected as a word by itself.
-pub data LentEntry { prefix: Text, entry: Entry, weak_stem: Text }
+pub data LentEntry { prefix: Text, entry: Entry, weak_stems: List<Text> }
 
 pub port OldModule {
   headwords() readonly -> List<Text>

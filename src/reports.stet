@@ -3,16 +3,16 @@ import unicode
 import ./comparison { Cell, Compared }
 import ./grammar { Derivation }
 import ./key { Outcome, Table }
-import ./nouns { Noun }
+import ./nouns { Alternation, Noun, NounType }
 import ./rulings { Rulings }
 import ./slots { Case, Slot }
 
 pub const rare_note = "† correct, but rare"
 
 // Returns a line such as "type 9, like kala, with gradation B".
-pub fn describe(noun: Noun) -> Text {
-  var text = "type {noun.kind.kotus}, like {noun.kind.model}"
-  if noun.alternation is some(each) { text.add(", with gradation {each.gradation.letter}") }
+fn describe(kind: NounType, alternation: Alternation?) -> Text {
+  var text = "type {kind.kotus}, like {kind.model}"
+  if alternation is some(each) { text.add(", with gradation {each.gradation.letter}") }
   text
 }
 
@@ -20,7 +20,7 @@ pub fn vocabulary(known: [Noun]) -> Text {
   rows: List<List<Text>> = known.map(noun => [
     noun.title(),
     noun.english,
-    if noun.added is none { describe(noun) } else { "{describe(noun)}, added by you" },
+    describe(noun.kind, noun.alternation) + if noun.added is none { "" } else { ", added by you" },
   ])
   unicode.format_table(rows, [])
 }
@@ -113,8 +113,9 @@ pub fn ruling_result(noun: Noun, cell: Cell, rulings: Rulings) -> Text {
 }
 
 pub fn explanation(noun: Noun, cell: Cell, form: Str, steps: Derivation, rulings: Rulings) -> Text {
+  described = describe(noun.kind, steps.alternation)
   var rows: List<List<Text>> = [
-    ["  {steps.start}", "dictionary", "The stem is {noun.prefix()}{noun.stem}: {describe(noun)}."],
+    ["  {steps.start}", "dictionary", "The stem is {noun.prefix()}{noun.stem}: {described}."],
   ]
   for change in steps.changes {
     rows.push(["  {change.result}", change.stage, change.reason])
