@@ -1549,3 +1549,43 @@ test "any other use of the slash is quoted, and saves nothing" with scenarios {
     expect read_file("rulings.json") is none
   })
 }
+
+// Each is a noun, a form of its essive singular, and a verdict.
+fn write_essives(edited: [(Text, Text, rulings.Verdict)]) {
+  slot = Slot { case: :essive, number: :singular }
+  saved = edited.map(((noun, form, verdict)) => Ruling { noun, slot, form, verdict })
+  write_file("rulings.json", json.encode(Rulings { rulings: saved }))
+}
+
+const edited_year_table = """
+  vuosi (year)
+               singular  plural
+  nominative   vuosi     vuodet
+  genitive     vuoden    vuosien / vuotten†
+  partitive    vuotta    vuosia
+  inessive     vuodessa  vuosissa
+  elative      vuodesta  vuosista
+  illative     vuoteen   vuosiin
+  adessive     vuodella  vuosilla
+  ablative     vuodelta  vuosilta
+  allative     vuodelle  vuosille
+  essive       vuonna    vuosina
+  translative  vuodeksi  vuosiksi
+  † correct, but rare
+
+  """
+
+test "an edited ruling finds its form, and can be changed" with scenarios {
+  with_tool(() => {
+    write_essives([
+      ("vuosi", "vuotena", :right),
+      ("Vuosi", "Vuonna", :right),
+      ("vuosi", "Vuotena", :wrong),
+    ])
+    expect run_command("sheets vuosi --case essive").exit_code == 0
+    expect read_key(page("sheets/key.html")).get("vuosi essive singular") == ["vuonna"]
+    expect run_command("table vuosi") == CommandResult { stdout: edited_year_table }
+    expect run_command("rule vuosi essive singular --overrule --wrong Vuonna").stdout
+      == "vuosi essive singular: every form is ruled wrong, so it stays out of the key\n"
+  })
+}
