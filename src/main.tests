@@ -1589,3 +1589,18 @@ test "an edited ruling finds its form, and can be changed" with scenarios {
       == "vuosi essive singular: every form is ruled wrong, so it stays out of the key\n"
   })
 }
+
+test "an edited ruling counts as a typed one does, however it's spelled" with scenarios {
+  set_time_limit(120s)
+  noun = each("vyö", " VYO\u{308}")
+  (struck, supplied) = each(("vyönä", "vy'önä"), ("VYÖNÄ†", "Vy’önä"), ("vyo\u{308}nä ", " vy'önä"))
+  (forms, expected) = each(("vyö vyön vyötä vöitä", "vy'önä"), ("Vyö Vyön Vyötä Vöitä", "Vy'önä"))
+  with_tool(() => {
+    write_essives([("Vyö", "Vyönä", :right), (noun, struck, :wrong), (noun, supplied, :right)])
+    edited = json.decode<Rulings>(page("rulings.json")).rulings
+    expect run_command("add {forms} --type 19 --meaning belt").exit_code == 0
+    answers = read_printed_tables(run_command("table vyö").stdout)
+    expect answers.get("{forms.cut(' ').0} essive singular") == [expected]
+    expect json.decode<Rulings>(page("rulings.json")).rulings == edited
+  })
+}

@@ -2,6 +2,7 @@
 import io
 import json { Json }
 import ./added_nouns { AddedNoun }
+import ./nouns { normalize }
 import ./slots { Slot }
 
 pub type Verdict = right | wrong
@@ -74,6 +75,16 @@ fn decode(contents: [u8]?) -> Rulings {
 
 fn encode(all: Rulings) -> List<u8> { "{json.pretty(json.encode(all))}\n".into_bytes() }
 
+// Each form has the verdict of the last saved ruling that would name it if it were typed.
+spec fn Rulings.follows(self, saved: Rulings) -> Bool {
+  every noun: Text, slot: Slot, form: Text {
+    @verdict(noun, slot, form)
+      == saved.rulings.last_where(
+        each => normalize(each.noun) == noun and each.slot == slot and normalize(each.form) == form
+      )?.verdict
+  }
+}
+
 pub fn load(file: Path, must_exist: Bool = false) -> Rulings {
   // It gives what the file holds. No failure is taken for having no rulings, except that a file
   // which needn't exist is missing.
@@ -85,6 +96,13 @@ pub fn load(file: Path, must_exist: Bool = false) -> Rulings {
         and io.read(file) failed io.Error { reason: :missing, .. }
         and result.rulings.is_empty()
         and result.nouns.is_empty())
+  }
+
+  // No ruling misses its form, however the file spells it.
+  claim if succeeds {
+    (any io.read(path, _) returned saved {
+      path == file and result.follows(json.decode_saved<Rulings>(saved))
+    }) or io.read(file) failed _
   }
 
   contents = io.read(file) catch e {
