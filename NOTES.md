@@ -7,7 +7,8 @@
 ## What must always hold
 1. A form that the rules and the old module disagree on is not in the key until I have ruled on it.
 2. An answer in the key has every correct form, so no student is marked wrong unfairly.
-3. A form that I ruled wrong is never in the key, and my rulings are never lost.
+3. A form that I last ruled wrong is never in the key, whatever capitals it has there or in my file,
+   and my rulings are never lost.
 4. A noun that's neither in the dictionary nor added, or whose entry is faulty, is reported and
    never guessed at.
 5. Every exercise has its answer in the key.
@@ -47,6 +48,8 @@
   settles no dispute over another. An answer whose forms are all ruled wrong stays out of the key.
 - A ruling outlasts its dispute, until I change it. It outlasts replacing or removing its noun too.
   `compare` doesn't list it while the noun is unknown or faulty, and it counts again once it's back.
+- A saved ruling's noun and form are matched and shown as if I had typed them, and of several that
+  then name one form, the last counts. The file keeps them as I spelled them.
 - A disputed form, or one that already has a ruling, can be ruled on, even if it isn't one word.
   With `--overrule`, so can one that both sides give, and one that neither gives can be ruled right
   if it's one word: the letters a to z, å, ä and ö, with an apostrophe or a hyphen only between two

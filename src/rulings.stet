@@ -75,6 +75,16 @@ fn decode(contents: [u8]?) -> Rulings {
 
 fn encode(all: Rulings) -> List<u8> { "{json.pretty(json.encode(all))}\n".into_bytes() }
 
+// The file may have been edited, so each ruling is read as if it had been typed. Saving doesn't go
+// through this, and leaves her spelling in the file.
+fn Rulings.as_typed(take self) -> Rulings {
+  claim result.follows(old self) and result.nouns == old @nouns
+
+  rulings =
+    @rulings.map(each => Ruling { ..each, noun: normalize(each.noun), form: normalize(each.form) })
+  Rulings { ..self, rulings }
+}
+
 // Each form has the verdict of the last saved ruling that would name it if it were typed.
 spec fn Rulings.follows(self, saved: Rulings) -> Bool {
   every noun: Text, slot: Slot, form: Text {
@@ -90,7 +100,7 @@ pub fn load(file: Path, must_exist: Bool = false) -> Rulings {
   // which needn't exist is missing.
   claim if succeeds {
     (any io.read(path, _) returned saved {
-      path == file and result == json.decode_saved<Rulings>(saved)
+      path == file and result == json.decode_saved<Rulings>(saved).as_typed()
     })
       or (not must_exist
         and io.read(file) failed io.Error { reason: :missing, .. }
@@ -110,7 +120,7 @@ pub fn load(file: Path, must_exist: Bool = false) -> Rulings {
     fail e
   }
 
-  decode(contents)
+  decode(contents).as_typed()
 }
 
 // Adds to what the file holds now, even if another run has just changed it.

@@ -25,7 +25,13 @@ test "what's saved is read back" (first: List<Ruling>, second: List<Ruling>) {
   expect load("rulings.json").rulings.is_empty()
   save("rulings.json", first)
   save("rulings.json", second)
-  expect load("rulings.json").rulings == first + second
+  expect decode(io.read("rulings.json")).rulings == first + second
+  expect load("rulings.json") == Rulings { rulings: first + second }.as_typed()
+}
+
+// Otherwise a ruling that the program saved would name another form when it's loaded.
+test "a typed word is the same when it's typed again" (typed: Text) {
+  expect normalize(normalize(typed)) == normalize(typed)
 }
 
 // The built program wrote this.
