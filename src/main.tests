@@ -1604,3 +1604,62 @@ test "an edited ruling counts as a typed one does, however it's spelled" with sc
     expect json.decode<Rulings>(page("rulings.json")).rulings == edited
   })
 }
+
+const pear_table = """
+  päärynä (pear)
+               singular    plural
+  nominative   päärynä     päärynät
+  genitive     päärynän    (awaits a ruling)
+  partitive    päärynää    (awaits a ruling)
+  inessive     päärynässä  (awaits a ruling)
+  elative      päärynästä  (awaits a ruling)
+  illative     päärynään   (awaits a ruling)
+  adessive     päärynällä  (awaits a ruling)
+  ablative     päärynältä  (awaits a ruling)
+  allative     päärynälle  (awaits a ruling)
+  essive       päärynänä   (awaits a ruling)
+  translative  päärynäksi  (awaits a ruling)
+
+  """
+
+test "päärynä is added, and the old module's plurals await a ruling" with scenarios {
+  with_tool(() => {
+    expect run_command("add päärynä päärynän päärynää päärynöitä --type 11 --meaning pear")
+      == CommandResult { stdout: "Added päärynä.\n{pear_table}" }
+    expect run_command(
+      "rule päärynä inessive plural --right päärynöissä --wrong päärynoissä"
+    ).stdout == "päärynä inessive plural: the key has päärynissä / päärynöissä\n"
+  })
+}
+
+const factor_table = """
+  kerroin (factor)
+               singular     plural
+  nominative   kerroin      kertoimet
+  genitive     kertoimen    kerrointen / kertoimien
+  partitive    kerrointa    kertoimia
+  inessive     kertoimessa  kertoimissa
+  elative      kertoimesta  kertoimista
+  illative     kertoimeen   kertoimiin
+  adessive     kertoimella  kertoimilla
+  ablative     kertoimelta  kertoimilta
+  allative     kertoimelle  kertoimille
+  essive       kertoimena   kertoimina
+  translative  kertoimeksi  kertoimiksi
+
+  """
+
+test "kerroin, oboe, uros and ori are added, with no dispute" with scenarios {
+  with_tool(() => {
+    factor = "kerroin kertoimen kerrointa kertoimia --type 33 --gradation K --meaning factor"
+    expect run_command("add {factor}") == CommandResult { stdout: "Added kerroin.\n{factor_table}" }
+    for arguments in [
+      "oboe oboen oboeta oboeita --type 3",
+      "uros uroon urosta uroita --type 41",
+      "ori oriin oritta oriita --type 48",
+    ] {
+      added = run_command("add {arguments} --meaning it")
+      expect added.exit_code == 0 and not added.stdout.contains("awaits")
+    }
+  })
+}
