@@ -275,3 +275,43 @@ test "two genitives give every form that either gives alone, and no other" {
       .all(form => (with_it[at].disputed() + without_it[at].disputed()).has(form))
   }
 }
+
+test "a noun is added whatever vowel its stem has, with any gradation" {
+  set_time_limit(120s)
+  gradation = nouns.Gradation.all.get(each(0..=nouns.Gradation.all.size))
+  (weak, strong) = ("ke{gradation?.weak else "n"}", "ke{gradation?.strong else "n"}")
+  for vowel in "aeiouyäö".chars {
+    a = if vowel is 'a' | 'o' | 'u' { "a" } else { "ä" }
+    (short, long) = ("{weak}{vowel}", "{strong}{vowel}")
+    for line in [
+      "{short}n {long}men {short}nt{a} {long}mi{a} 33",
+      "{short}s {long}{vowel}n {short}st{a} {long}it{a} 41",
+      "{short} {long}{vowel}n {short}tt{a} {long}it{a} 48",
+    ] {
+      expect disputes_of("{line} {gradation?.letter else ""}").is_empty()
+    }
+
+    if vowel == 'i' { continue }  // The rest make a diphthong with i, as in kerroin.
+    diphthong = "{short}in {long}imen {short}int{a} {long}imi{a} 33"
+    expect disputes_of("{diphthong} {gradation?.letter else ""}").is_empty()
+  }
+}
+
+test "a noun of type 3 is added whatever vowels it ends in" {
+  word = each("oboe", "aaloe", "collie", "kaakao", "duo", "rodeo", "trio")
+  expect disputes_of("{word} {word}n {word}ta {word}ita 3").is_empty()
+}
+
+fn fronted(text: Str) -> Text { text.replace("a", "ä").replace("o", "ö").replace("u", "y") }
+
+// Type 9 is left out, since Finnish has such nouns only with a.
+test "a noun is added whatever vowel harmony it has, and its forms follow that" {
+  kind = each(nouns.NounType.all)
+  word = kind.model
+  if kind is :kala or fronted(word) == word { return }
+  back = fitting_entry("iso+{word}", kind.kotus, "")
+  forms = fronted("{back.headword} {back.genitive} {back.partitive} {back.partitive_plural}")
+  expect cells_of(added_noun("{forms} {kind.kotus}")).map(cell => cell.by_rules)
+    == cells_of(back)
+      .map(cell => cell.by_rules.map(form => Form { ..form, text: fronted(form.text) }))
+}
