@@ -78,13 +78,13 @@
   on. An explanation's steps, and a noun that's named on standard error, have small letters.
 - The rules take an added noun's stem from its headword, type and gradation. The old module gets
   that stem too, and takes a weak one from each genitive of mine. My three forms aren't rulings.
+  In type 33 with gradation D, my genitive also says where the stem has its k.
 - There may be spaces around the slash between two genitives. Any refusal by `add` also quotes each
   word of mine that has a slash, apart from the meaning, which may have one.
 - With two genitives, `list` names the gradation as usual. `explain` shows a form as it would with
   just the genitive that gives it, and with the gradation if both do.
 - An entry of mine with type 27 and no gradation counts as having F, even if it's already in the
   file. One of the old module's doesn't.
-- Type 18 takes a stem in aa, ee, ii, uu, yy, ää, ai, ei, oi or äi.
 - A noun is the same noun wherever its pluses are, so rautatie replaces rauta+tie.
 - `list` and `compare` put added nouns last, in the order added, and a replaced one keeps its place.
 - A saved entry is tidied and checked at each use as `add` would do it, and is faulty if `add` would

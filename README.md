@@ -85,6 +85,20 @@ These are the limits:
 - **Only some types are covered:** 1, 2, 3, 5, 6, 7, 9, 10, 11, 12, 18, 19, 24, 26, 27, 33, 38, 39, 41
   and 48. So *mies* (42) and *lapsi* (29) can't be added. Gradation is covered in types 1, 5, 7, 9,
   10, 27, 33, 41 and 48. Type 27, like *käsi*, gets gradation F if you give it none.
+- **Each type takes only some stems,** so the headword has to end as this table says. With a
+  gradation, its consonants have to come just before the headword's last vowel, or in type 33 before
+  a diphthong in i, as in *kerroin*. They can't begin the word.
+
+  | Types | Ends in | Types | Ends in |
+  |-|-|-|-|
+  | 1, 2 | o, u, y, ö | 19 | ie, uo, yö |
+  | 3 | ao, eo, io, uo, yo, eö, iö, ie, oe | 27 | si |
+  | 5, 6, 7, 24, 26 | i | 33 | n |
+  | 9 | a | 38 | nen |
+  | 10, 11, 12 | a, ä | 39 | s |
+  | 18 | aa, ee, ii, uu, yy, ää, ai, ei, oi, äi | 41 | a vowel and s |
+  | | | 48 | a vowel |
+
 - **A wrong type that makes the same three forms isn't caught,** and `compare` can't find it either,
   since both sides use your type. *Vapaa* is type 17, but passes as 18 and gets *vapaahan* for
   *vapaaseen*. So read the table that `add` prints.
@@ -111,7 +125,8 @@ nouns are unknown. A ruling or a noun that's added there starts a second file.
 
 Ten answers are in dispute at the start, because the old module was written with three shortcuts. It
 gives *mertä* and *vertä*, leaves the apostrophe out of *rei'issä* and its like, and lacks the rare
-*omenojen* and *omenoja*.
+*omenojen* and *omenoja*. An added noun may meet other shortcuts: for *päärynä* it gives
+*päärynoissä* and the like, so those plurals await your ruling.
 
 ## Overruling both sides
 You have the last word on every form. With `--overrule` you can rule out a form that both sides

@@ -147,7 +147,7 @@ pub fn AddedNoun.entry(self) -> Entry {
   if NounType.all.first_where(each => each.kotus == @kotus_type) is some(kind) {
     stem = vowel_stem(stem, kind)
     if Gradation.all.first_where(each => each.letter == letter) is some(gradation) {
-      stem = strong_stem(stem, kind, gradation)
+      stem = strong_stem(stem, kind, gradation, spelled(@genitive))
     }
   }
 
@@ -181,9 +181,12 @@ fn vowel_stem(word: Str, kind: NounType) -> Text {
 }
 
 // In three types the headword has the weak grade, as in tehdas and tehtaan.
-fn strong_stem(stem: Str, kind: NounType, gradation: Gradation) -> Text {
+fn strong_stem(stem: Str, kind: NounType, gradation: Gradation, genitive: Str) -> Text {
   if kind is not :kytkin | :vieras | :hame { return stem }
-  tail = last_letters(stem, kind.tail else panic("these types can have gradation"))
+
+  // A lost k leaves no trace, so only the genitive tells luin (lukimen) from jaoin (jakoimen).
+  guide = if gradation is :k_lost { genitive.trim_suffix("n") } else { stem }
+  tail = last_letters(stem, kind.tail_of(guide) else panic("these types can have gradation"))
   replace_end(stem, "{gradation.weak}{tail}", "{gradation.strong}{tail}")
 }
 

@@ -39,6 +39,11 @@ test "a weak grade in the headword is strong in the stem" {
   }
 }
 
+test "the genitive says where a lost k was" {
+  expect added_noun("luin lukimen luinta lukimia 33 D").entry().stem == "lukime"
+  expect added_noun("jaoin jakoimen jaointa jakoimia 33 D").entry().stem == "jakoime"
+}
+
 const name = added_noun("Etelä-Suomi Etelä-Suomen Etelä-Suomea Etelä-Suomia 7")
 
 // A form that the teacher supplies, or edits into her file, needn't look like the headword.

@@ -116,14 +116,15 @@ rule The short stem, in -s, is used alone and before -tA and -ten.
   {vowel} -> s / _ <vieras> #
   {vowel} -> s / _ <vieras> t [Ae]
 rule The short stem ends in a silent consonant, X. It's used alone and before -tA.
-  e -> X / _ <hame> #
-  e -> X / _ <hame> tA
+  {vowel} -> X / _ <hame> #
+  {vowel} -> X / _ <hame> tA
 
 
 stage consonant gradation
 
-// A short vowel, and then a consonant that ends its syllable. That consonant may be the stem's.
-let closed = {vowel} {type}? I? {consonant} {type}? [{consonant} #]
+// A short vowel, and then a consonant that ends its syllable. That consonant may be the stem's,
+// and may then follow a diphthong, as in kerroin.
+let closed = {vowel} [i {type}]? I? {consonant} {type}? [{consonant} #]
 
 rule In words like käsi, t becomes s where an i will follow it.
   <F>t -> s / _ i <käsi>
@@ -182,6 +183,12 @@ rule In this type, a is either lost or becomes o before the plural I.
   a -> 0 | o / _ <omena> I
 rule In this type, -ojen and -oja are rare (†).
   # -> †# / o <omena> I [Ae] n? _
+rule In this type, ä becomes ö before -Iden, -Itten and -ItA.
+  ä -> ö / _ <omena> I [dt]
+rule In this type, ä is either lost or becomes ö before the plural I.
+  ä -> 0 | ö / _ <omena> I
+rule In this type, -öjen and -öjä are rare (†).
+  # -> †# / ö <omena> I [Ae] n? _
 rule A long vowel is shortened before the plural I.
   [aeouyäö] -> 0 / _ [<maa> {long stem}] I
   i -> 0 / i _ [<maa> {long stem}] I

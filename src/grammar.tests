@@ -9,6 +9,15 @@ fn marked(form: Form) -> Text {
   if form.is_rare { "{form.text}†" } else { form.text }
 }
 
+const unlisted_nouns = """
+  päärynä päärynän päärynää päärynöitä 11
+  kerroin kertoimen kerrointa kertoimia 33 K
+  oboe oboen oboeta oboeita 3
+  uros uroon urosta uroita 41
+  ruis rukiin ruista rukiita 41 D
+  ori oriin oritta oriita 48
+  """
+
 // The dictionary has no noun of type 18 like these, so the old module is made to give their
 // entries.
 fn find(word: Str) -> Noun {
@@ -16,7 +25,7 @@ fn find(word: Str) -> Noun {
     OldModule.lookup.answer_next(Entry { kotus_type: 18, gradation: "", stem: word, english: "it" })
   }
 
-  Noun.find(word)
+  Noun.find(word, unlisted_nouns.lines().map(line => added_noun(line)))
 }
 
 fn forms(word: Str, number: Number, cases: [Case]) -> Text {
@@ -68,6 +77,11 @@ test "each type and each gradation has its singular" {
     "hammas hampaan hammasta hampaaseen hampaana",
     "sade sateen sadetta sateeseen sateena",
     "koe kokeen koetta kokeeseen kokeena",
+    "kerroin kertoimen kerrointa kertoimeen kertoimena",
+    "oboe oboen oboeta oboeen oboena",
+    "uros uroon urosta urooseen uroona",
+    "ruis rukiin ruista rukiiseen rukiina",
+    "ori oriin oritta oriiseen oriina",
   ] {
     word = expected.cut(' ').0
     expect forms(word, :singular, [:nominative, :genitive, :partitive, :illative, :essive])
@@ -110,6 +124,9 @@ test "each type has its plural, with every variant" {
     ("jänis", "jänisten/jäniksien jäniksiä jäniksiin jäniksissä"),
     ("opas", "oppaiden/oppaitten/opasten† oppaita oppaisiin/oppaihin† oppaissa"),
     ("liike", "liikkeiden/liikkeitten liikkeitä liikkeisiin/liikkeihin liikkeissä"),
+    ("oboe", "oboeiden/oboeitten oboeita oboeihin oboeissa"),
+    ("uros", "uroiden/uroitten/urosten† uroita uroisiin/uroihin† uroissa"),
+    ("ori", "oriiden/oriitten oriita oriisiin/oriihin oriissa"),
   ] {
     expect forms(word, :plural, [:genitive, :partitive, :illative, :inessive]) == expected
   }
@@ -330,6 +347,9 @@ const worked_steps = """
   omena    omena+ItA                 omeno+ItA        a becomes o before -Iden, -Itten and -ItA
   omena    omena+IA                  omen+IA          either lost or becomes o
   omena    omeno+IA                  omeno+IA†        -oja are rare
+  päärynä  päärynä+ItA               päärynö+ItA      ä becomes ö before -Iden, -Itten and -ItA
+  päärynä  päärynä+IA                pääryn+IA        either lost or becomes ö
+  päärynä  päärynö+IA                päärynö+IA†      -öjä are rare
   maa      maa+ItA                   ma+ItA           long vowel is shortened
   pii      pii+ItA                   pi+ItA           long vowel is shortened
   voi      voi+ItA                   vo+ItA           diphthong loses its i

@@ -11,13 +11,13 @@ pub const letters = "abcdefghijklmnopqrstuvwxyzåäö"
 pub table NounType | kotus: Int | model: Str | stem_ends: Str                  | tail: Size? {
   valo             | 1          | "valo"     | "o u y ö"                       | 1
   palvelu          | 2          | "palvelu"  | "o u y ö"                       | none
-  valtio           | 3          | "valtio"   | "io iö eo eö"                   | none
+  valtio           | 3          | "valtio"   | "ao eo io uo yo eö iö ie oe"    | none
   risti            | 5          | "risti"    | "i"                             | 1
   paperi           | 6          | "paperi"   | "i"                             | none
   ovi              | 7          | "ovi"      | "e"                             | 1
   kala             | 9          | "kala"     | "a"                             | 1
   koira            | 10         | "koira"    | "a ä"                           | 1
-  omena            | 11         | "omena"    | "a"                             | none
+  omena            | 11         | "omena"    | "a ä"                           | none
   kulkija          | 12         | "kulkija"  | "a ä"                           | none
   maa              | 18         | "maa"      | "aa ee ii uu yy ää ai ei oi äi" | none
   suo              | 19         | "suo"      | "ie uo yö"                      | none
@@ -27,8 +27,15 @@ pub table NounType | kotus: Int | model: Str | stem_ends: Str                  |
   kytkin           | 33         | "kytkin"   | "me"                            | 3
   nainen           | 38         | "nainen"   | "se"                            | none
   vastaus          | 39         | "vastaus"  | "kse"                           | none
-  vieras           | 41         | "vieras"   | "aa ee ii ää"                   | 2
-  hame             | 48         | "hame"     | "ee"                            | 2
+  vieras           | 41         | "vieras"   | "aa ee ii oo uu yy ää öö"       | 2
+  hame             | 48         | "hame"     | "aa ee ii oo uu yy ää öö"       | 2
+}
+
+// The tail is one letter longer where it has a diphthong, as kerroin's stem kertoime does.
+pub fn NounType.tail_of(self, stem: Str) -> Size? {
+  tail = try @tail
+  has_diphthong = self is :kytkin and "aeouyäö".chars.any(vowel => stem.ends_with("{vowel}ime"))
+  if has_diphthong { tail + 1 } else { tail }
 }
 
 // Kotus's kinds of consonant gradation. Only the rules weaken a stem. `weak` is here for finding
@@ -190,14 +197,15 @@ fn find_alternation(entry: Entry, kind: NounType) -> Alternation? {
     marked = entry.stem.char_list()[found.at..]
     consonants = found.gradation.strong.char_list()
     consonants.is_prefix_of(marked)
-      and kind.tail is some(rest)
+      and kind.tail_of(entry.stem) is some(rest)
       and marked.size == consonants.size + rest
   }
 
   if entry.gradation.is_empty() { return none }
   gradation = Gradation.all.first_where(each => each.letter == entry.gradation)
     else fail Refusal.faulty("there's no gradation {entry.gradation}")
-  tail = kind.tail else fail Refusal.faulty("the rules don't cover gradation in type {kind.kotus}")
+  tail = kind.tail_of(entry.stem)
+    else fail Refusal.faulty("the rules don't cover gradation in type {kind.kotus}")
 
   // A word's first letter never alternates.
   stem = entry.stem.char_list()
