@@ -1663,3 +1663,26 @@ test "kerroin, oboe, uros and ori are added, with no dispute" with scenarios {
     }
   })
 }
+
+test "perjantai isn't called a word of one syllable" with scenarios {
+  with_tool(() => {
+    write_nouns(["perjantai perjantain perjantaita perjantaita 18"])
+    expect run_command("explain perjantai perjantaihin").stdout == """
+      perjantai → perjantaihin (illative singular)
+        perjantai+singular+illative  dictionary     The stem is perjantai: type 18, like maa.
+        perjantai+hVn                endings        In this type, the illative ends in -hVn.
+        perjantai+hin                vowel harmony  V repeats the stem's last vowel.
+        perjantaihin                 spelling       The ending joins the stem.
+
+      perjantai → perjantaihin (illative plural)
+        perjantai+plural+illative  dictionary    The stem is perjantai: type 18, like maa.
+        perjantai+IHin             endings       The illative plural ends in -IHin.
+        perjanta+IHin              plural stems  A diphthong loses its i before the plural I.
+        perjanta+Ihin              plural stems  After two vowels, H is h.
+        perjanta+ihin              plural stems  The plural I is i.
+        perjantaihin               spelling      The ending joins the stem.
+
+      """
+    expect run_command("explain tie tiehen").stdout.contains("In this type, the illative ends in")
+  })
+}
