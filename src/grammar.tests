@@ -401,3 +401,55 @@ test "each rule has a worked step, which is given that rule's reason" {
   // This rule only removes a tag that the reader never sees.
   expect unseen == ["Otherwise the strong grade stays."]
 }
+
+fn final_vowels(text: Str) -> List<Char> {
+  letters = text.char_list()
+  start = (letters.find_last_where(letter => not "aeiouyäöI".chars.has(letter)) else -1) + 1
+  copy letters[start..]
+}
+
+// Judges what a reason says about the word, before its first comma. A new condition that begins
+// like these counts as false until it has a line here.
+fn is_true_of(change: Change, form: Str) -> Bool {
+  (stem, ending) = change.result.cut('+')
+  vowels = final_vowels(if ending?.starts_with("I") == true { "{stem}I" } else { "{stem}" })
+  condition = change.reason.cut(',').0
+  match condition {
+    "In this type" | "In words like käsi" => true
+    "After one vowel" => vowels.size == 1
+    "After two vowels" => vowels.size >= 2
+    "After two vowels or a consonant" =>
+      vowels.size >= 2 or final_vowels(form.cut_last('t').0).is_empty()
+    "After a long vowel" => final_vowels(stem).last_items(2) is [first, second] and first == second
+    "After a back vowel (a" => stem.chars.any(letter => letter is 'a' | 'o' | 'u')
+    "Between vowels" => vowels.size >= 1
+    else => condition.cut(' ').0 is not "In" | "After" | "Between"
+  }
+}
+
+test "a reason's condition is true of the word, for long and short stems of each type" {
+  set_time_limit(120s)
+  var false_reasons = Map<Text, Text>()
+  for kind in NounType.all {
+    for stem in kind.stem_ends.words().list().flat_map(end => ["ti{end}", "perjant{end}"]) {
+      OldModule.lookup.answer_next(Entry {
+        kotus_type: kind.kotus,
+        gradation: "",
+        stem,
+        english: "it",
+      })
+
+      paradigm = Paradigm.of(Noun.find(stem))
+      for slot in Slot.all() {
+        for form in paradigm.forms(slot) {
+          derivation = derive(paradigm.noun, slot, form.text) else panic("each form is explained")
+          for change in derivation.changes {
+            if not is_true_of(change, form.text) { false_reasons[change.reason] = form.text }
+          }
+        }
+      }
+    }
+  }
+
+  expect false_reasons == Map()
+}
