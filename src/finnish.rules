@@ -23,12 +23,12 @@ symbols †
 
 let vowel = [aeiouyäö]
 let consonant = [bcdfghjklmnpqrstvwxz X]
-let one syllable = [<maa> <suo>]
+let maa or suo = [<maa> <suo>]
 let long stem = [<vieras> <hame>]
 let e stem = [<ovi> <uni> <pieni> <käsi>]
 let has short stem = [<uni> <pieni> <käsi> <kytkin> <nainen> <vastaus> {long stem}]
 let plain stem = [<valo> <palvelu> <valtio> <risti> <paperi> <kala> <koira> <omena> <kulkija>]
-let type = [{plain stem} {one syllable} {e stem} {has short stem}]
+let type = [{plain stem} {maa or suo} {e stem} {has short stem}]
 let gradation = [<A> <B> <C> <D> <E> <F> <G> <H> <I> <J> <K> <L> <M>]
 
 
@@ -39,11 +39,13 @@ rule The nominative singular has no ending.
 rule The genitive singular ends in -n.
   <singular><genitive> -> n
 rule After two vowels or a consonant, the partitive ends in -tA.
-  <singular><partitive> -> tA / [<valtio> {one syllable} {has short stem}] _
+  <singular><partitive> -> tA / [<valtio> {maa or suo} {has short stem}] _
+rule In this type, the partitive takes -A even after two vowels.
+  <singular><partitive> -> A / {vowel} {vowel} {type} _
 rule After one vowel, the partitive ends in -A.
   <singular><partitive> -> A
-rule In a word of one syllable, the illative ends in -hVn.
-  <singular><illative> -> hVn / {one syllable} _
+rule In this type, the illative ends in -hVn.
+  <singular><illative> -> hVn / {maa or suo} _
 rule After a long vowel, the illative ends in -seen.
   <singular><illative> -> seen / {long stem} _
 rule The illative ends in -Vn.
@@ -54,7 +56,7 @@ rule The nominative plural ends in -t.
 rule In this type, the genitive plural ends in -Ien.
   <plural><genitive> -> Ien / [<valo> <risti> <ovi>] _
 rule In this type, the genitive plural ends in -Iden or -Itten.
-  <plural><genitive> -> Iden | Itten / [<valtio> {one syllable} <hame>] _
+  <plural><genitive> -> Iden | Itten / [<valtio> {maa or suo} <hame>] _
 rule In this type, the genitive plural ends in -Ien, -Iden or -Itten.
   <plural><genitive> -> Ien | Iden | Itten / [<palvelu> <paperi>] _
 rule In this type, the genitive plural ends in -Ien, or rarely (†) in -in.
@@ -70,7 +72,7 @@ rule In this type, the genitive plural ends in -Ien, or rarely (†) in -ten.
 rule In this type, the genitive plural ends in -Iden or -Itten, or rarely (†) in -ten.
   <plural><genitive> -> Iden | Itten | ten† / <vieras> _
 rule In this type, the partitive plural ends in -ItA.
-  <plural><partitive> -> ItA / [<valtio> <kulkija> {one syllable} {long stem}] _
+  <plural><partitive> -> ItA / [<valtio> <kulkija> {maa or suo} {long stem}] _
 rule In this type, the partitive plural ends in -IA or -ItA.
   <plural><partitive> -> IA | ItA / [<palvelu> <paperi> <omena>] _
 rule In this type, the partitive plural ends in -IA.

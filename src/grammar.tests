@@ -16,6 +16,7 @@ const unlisted_nouns = """
   uros uroon urosta uroita 41
   ruis rukiin ruista rukiita 41 D
   ori oriin oritta oriita 48
+  idea idean ideaa ideoita 12
   """
 
 // The dictionary has no noun of type 18 like these, so the old module is made to give their
@@ -288,6 +289,7 @@ const worked_steps = """
   talo     talo+singular+nominative  talo             nominative singular has no ending
   talo     talo+singular+genitive    talo+n           genitive singular ends in -n
   maa      maa+singular+partitive    maa+tA           partitive ends in -tA
+  idea     idea+singular+partitive   idea+A           -A even after two vowels
   talo     talo+singular+partitive   talo+A           partitive ends in -A
   maa      maa+singular+illative     maa+hVn          illative ends in -hVn
   hame     hamee+singular+illative   hamee+seen       illative ends in -seen
