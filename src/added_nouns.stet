@@ -3,7 +3,6 @@ import json { Json }
 import unicode
 import ./nouns { Gradation, NounType }
 import ./old_module { Entry, LentEntry }
-import ./slots { Slot }
 
 // What she gave for one noun. It may have been edited by hand, so nothing in it is trusted.
 pub data AddedNoun {
@@ -99,16 +98,6 @@ fn AddedNoun.last_part(self) -> Text { @parts().last() else panic("any text has 
 
 // Returns what comes before the last part in every form, such as rauta or linja-.
 pub fn AddedNoun.prefix(self) -> Text { @word().trim_suffix(@last_part()) }
-
-// Returns the forms that the rules have to make, beginning with the headword.
-pub fn AddedNoun.given_forms(self) -> List<(Slot, Text)> {
-  [
-    (Slot { case: :nominative, number: :singular }, @word()),
-    (Slot { case: :genitive, number: :singular }, spelled(@genitive)),
-    (Slot { case: :partitive, number: :singular }, spelled(@partitive)),
-    (Slot { case: :partitive, number: :plural }, spelled(@partitive_plural)),
-  ]
-}
 
 // Where the gradation is optional she gives two genitives, in either order, as in vihon/vihkon.
 pub fn AddedNoun.two_genitives(self) -> (Text, Text)? {

@@ -98,23 +98,32 @@ pub fn Compared.of(word: Str, added: [AddedNoun] = []) -> Compared {
 fn first_misfit(paradigm: Paradigm, own: AddedNoun) -> Text? {
   claim (result is none) == fits(paradigm, own)
 
-  for (slot, given) in own.given_forms() {
-    if slot.case is :genitive and own.two_genitives() is some((first, second)) {
-      graded = paradigm.forms_with(paradigm.noun.alternation, slot).map(form => form.text)
-      plain = paradigm.forms_with(none, slot).map(form => form.text)
-      if graded.has(first) and plain.has(second) { continue }
-      if graded.has(second) and plain.has(first) { continue }
-      both = "{graded.join(" or ")} with the gradation and {plain.join(" or ")} without it"
-      return "the rules make the {slot.name()} {both}"
-    }
+  misfit(paradigm, Slot { case: :nominative, number: :singular }, own.headword)
+    else genitive_misfit(paradigm, own)
+    else misfit(paradigm, Slot { case: :partitive, number: :singular }, own.partitive)
+    else misfit(paradigm, Slot { case: :partitive, number: :plural }, own.partitive_plural)
+}
 
-    made = paradigm.forms(slot).map(form => form.text)
-    if not made.has(given) {
-      return "the rules make the {slot.name()} {made.join(" or ")}, not {given}"
-    }
-  }
+fn misfit(paradigm: Paradigm, slot: Slot, typed: Str) -> Text? {
+  claim (result is none) == makes(paradigm, slot, typed)
 
-  none
+  given = added_nouns.spelled(typed)
+  made = paradigm.forms(slot).map(form => form.text)
+  if made.has(given) { return none }
+  "the rules make the {slot.name()} {made.join(" or ")}, not {given}"
+}
+
+fn genitive_misfit(paradigm: Paradigm, own: AddedNoun) -> Text? {
+  claim (result is none) == fits_genitive(paradigm, own)
+
+  slot = Slot { case: :genitive, number: :singular }
+  (first, second) = own.two_genitives() else return misfit(paradigm, slot, own.genitive)
+  graded = paradigm.forms_with(paradigm.noun.alternation, slot).map(form => form.text)
+  plain = paradigm.forms_with(none, slot).map(form => form.text)
+  if graded.has(first) and plain.has(second) { return none }
+  if graded.has(second) and plain.has(first) { return none }
+  both = "{graded.join(" or ")} with the gradation and {plain.join(" or ")} without it"
+  "the rules make the {slot.name()} {both}"
 }
 
 fn compare_slots(paradigm: Paradigm, slots: [Slot]) -> List<Cell> {

@@ -85,12 +85,15 @@ pub fn Paradigm.forms_with(self, alternation: Alternation?, slot: Slot) -> List<
 
 // Returns every form that the rules allow, with the rare ones last.
 pub fn Paradigm.forms(self, slot: Slot) -> List<Form> {
-  var forms = List<Form>()
-  for alternation in @noun.alternations() {
-    for form in @forms_with(alternation, slot) { forms.push_unique(form) }
+  // With two genitives, it has each form of either alternation once, and no other.
+  claim every form: Form {
+    result.has(form) == @noun.alternations().any(each => @forms_with(each, slot).has(form))
   }
 
-  forms.sorted_by(form => form.is_rare)
+  claim result.all_distinct(form => form)
+
+  forms = @noun.alternations().flat_map(each => @forms_with(each, slot))
+  Set.of(forms).keys().sorted_by(form => form.is_rare)
 }
 
 // What a word looks like after one rule has changed it.
