@@ -23,8 +23,10 @@ pub fn spelled(typed: Str) -> Text { nouns.normalize(typed.replace("+", "")) }
 // Returns the word that the noun is known by.
 pub fn AddedNoun.word(self) -> Text { spelled(@headword) }
 
+// A plus or a space before the first letter isn't part of the word.
 fn begins_with_capital(typed: Str) -> Bool {
-  nouns.tidy(typed.replace("+", "")).chars.first() is some(letter) and unicode.is_upper(letter)
+  typed.chars.first_where(char => unicode.is_letter(char)) is some(first)
+    and unicode.is_upper(first)
 }
 
 fn AddedNoun.is_name(self) -> Bool {
