@@ -1,8 +1,7 @@
 # Notes
 
 ## Open questions
-- **Do your students ever see the key?** Here it's taken to be yours alone, so `--no-rare` leaves the
-  rare forms in it. Without them, a student who wrote kauppain would be marked wrong, against rule 2.
+None.
 
 ## What must always hold
 1. A form that the rules and the old module disagree on is not in the key until I have ruled on it.
@@ -66,6 +65,7 @@
 - With `--no-rare`, `table` and tables.html leave out the forms marked †, even one that I ruled
   right, and keep the rest in order. An answer that has only rare forms keeps them all. A table has
   the note on † only if it shows one. The option isn't saved, and other commands refuse it with 2.
+  Students never see the key, so it keeps its rare forms.
 - `explain` shows only forms that the rules make, and says if the form is held back or ruled wrong.
 - `add` exits with 1 and saves nothing if the old module has the headword, even with a faulty entry;
   if the headword isn't the letters a to z, å, ä and ö, with a plus or hyphen only between two

@@ -183,6 +183,9 @@ These rules are proved:
   `table` and `sheets`, it comes from its entry in your file, with the gradation that you gave, or F
   if you gave type 27 none. It's only tested that it has the type and meaning that you gave, that a
   good noun is accepted, and that one is refused for the other reasons.
+- **Two genitives.** They're accepted only if the rules make one with the gradation and the other
+  without. The rules' side of each answer then has just the forms made in those two ways, once each.
+  Their order, and that they're the same as with each genitive alone, are only tested.
 - **Adding, replacing and removing.** Only `add` saves a noun. Only `remove` drops one, and just the
   one that you name. The file's new contents keep every ruling, and every other noun's entry. That
   the old module's forms for those nouns stay the same is only tested.
@@ -193,6 +196,8 @@ These rules are proved:
   it's missing. A damaged file stops the other commands too, but that isn't proved. If the file that
   `--rulings` names is missing or can't be opened, every command but `rule` and `add` stops with
   code 2, prints no results and saves no sheets.
+- **Edited rulings.** A form has the verdict of the last ruling in your file that names it, once
+  that ruling's noun and form are tidied as typed words are. The tidying itself is only tested.
 - **What may be ruled on.** Nothing is saved unless each form is disputed or already has a ruling.
   With `--overrule`, it may also be one that both sides give, or any word that you rule right. What
   counts as a word is only tested.
@@ -205,6 +210,9 @@ These rules are proved:
   on generated cases and on every form of every noun.
 - Explanations. Every step of every form, with its stage and reason, is compared with a model that
   uses no transducers. Each rule that a reader can see also has a step that was worked by hand.
+  A reason's condition, such as "After one vowel", is checked on stems of every allowed ending.
+- Names: which entries are names, that they have their capitals in every command and on every page
+  and differ in nothing else, and that a capital never turns one form into another.
 - Laying out the pages and the printed tables, whose answers are read back for the whole dictionary,
   marking rare forms, and where a supplied form goes among the common ones.
 - Tidying the spelling of typed words and of the old module's forms, which changes none of its
