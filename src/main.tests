@@ -1,30 +1,21 @@
 // These tests run the real main, with the real Python, on a simulated machine.
 import json
+import unicode
 import server/scenarios {
   CommandResult, check_all_or_nothing, check_concurrent, read_file, run_command, write_file,
 }
-import unicode
 import ./fakes { added_noun }
+import ./scenes/reading {
+  Answers, added_rows, between, expect_everywhere, old_answers, page, read_key, read_printed_tables,
+  read_tables_page, squeezed_rows,
+}
+import ./scenes/samples {
+  add_factory, add_month, add_ocean, add_railway, add_town, no_rulings, ocean, rule_on_meri,
+  shop_table, strike_hampaisiin, strike_kauppain, supply_vuonna, town, town_row, write_nouns,
+}
 
-fn with_tool(scene: fn()) { scenarios.run(main, autostart: false, scene) }
-
-const shop_table = """
-  kauppa (shop)
-               singular  plural
-  nominative   kauppa    kaupat
-  genitive     kaupan    kauppojen / kauppain†
-  partitive    kauppaa   kauppoja
-  inessive     kaupassa  kaupoissa
-  elative      kaupasta  kaupoista
-  illative     kauppaan  kauppoihin
-  adessive     kaupalla  kaupoilla
-  ablative     kaupalta  kaupoilta
-  allative     kaupalle  kaupoille
-  essive       kauppana  kauppoina
-  translative  kaupaksi  kaupoiksi
-  † correct, but rare
-
-  """
+// The tests in scenes/ use this too.
+pub fn with_tool(scene: fn()) { scenarios.run(main, autostart: false, scene) }
 
 test "a noun's table is printed once, however it's typed" with scenarios {
   with_tool(() => {
@@ -68,9 +59,6 @@ test "damaged rulings stop the run" with scenarios {
   })
 }
 
-const rule_on_meri = "rule meri partitive singular --right merta --wrong mertä"
-const no_rulings = `{"rulings": []}`
-
 test "a slip in the name of the rulings file stops the run" with scenarios {
   command = each(
     "list",
@@ -102,7 +90,7 @@ test "a ruling makes the file that's named" with scenarios {
 test "the comparison lists each disputed form" with scenarios {
   with_tool(() => {
     result = run_command("compare")
-    lines = result.stdout.lines().map(line => line.words().list().join(" "))
+    lines = squeezed_rows(result.stdout)
     expect result.exit_code == 1 and lines.size == 19
     expect lines[0] == "meri partitive singular merta only the rules awaits a ruling"
     expect lines[1] == "meri partitive singular mertä only the old module awaits a ruling"
@@ -187,9 +175,6 @@ test "a ruling with a slip in it saves nothing" with scenarios {
     expect read_file("rulings.json") is none
   })
 }
-
-const supply_vuonna = "rule vuosi essive singular --overrule --right Vuonna"
-const strike_kauppain = "rule kauppa genitive plural --overrule --wrong kauppain†"
 
 const overruled_tables = """
   vuosi (year)
@@ -278,7 +263,7 @@ test "they follow the disputed ones, once each, in the order first ruled on" wit
       expect run_command("rule omena genitive plural --overrule --{verdict}").exit_code == 0
     }
 
-    lines = run_command("compare").stdout.lines().map(line => line.words().list().join(" "))
+    lines = squeezed_rows(run_command("compare").stdout)
     expect lines.filter(line => line.starts_with("omena genitive plural")) == [
       "omena genitive plural omenojen only the rules awaits a ruling",
       "omena genitive plural omenin neither side ruled wrong",
@@ -414,8 +399,6 @@ test "a rare form can be copied from a table, with its mark" with scenarios {
       == "omena partitive plural: the key has omenoita / omenia / omenoja†\n"
   })
 }
-
-fn page(path: Str) -> Text { read_file(path) else panic("the page was written") }
 
 test "this week's nouns become tables, exercises and a key" with scenarios {
   with_tool(() => {
@@ -582,93 +565,6 @@ test "nor does it take the place of one that's still to be made" with scenarios 
   })
 }
 
-fn between(text: Str, start: Str, end: Str) -> Text {
-  rest = text.cut_text(start).1 else panic("the page has this part")
-  rest.cut_text(end).0
-}
-
-fn forms_in(printed: Str) -> List<Text> {
-  printed.replace("†", "").split_text(" / ").map(form => "{form}").sorted()
-}
-
-// These read each output as a person would. An answer's name is like "talo genitive plural".
-type Answers = Map<Text, List<Text>>
-
-fn read_key(html: Str) -> Answers {
-  var answers = Answers()
-  for line in html.lines().filter(each => each.contains("<b>")) {
-    name = "{between(line, `"hint">`, " (")} {between(line, "), ", "<")}"
-    expect answers.put(name, forms_in(between(line, "<b>", "</b>"))) is none
-  }
-
-  answers
-}
-
-fn add_row(edit answers: Answers, row: Str, cells: [Text]) {
-  expect cells.size == 2
-  for at, number in ["singular", "plural"] {
-    if not cells[at].starts_with("(") { answers["{row} {number}"] = forms_in(cells[at]) }
-  }
-}
-
-fn read_tables_page(html: Str) -> Answers {
-  var answers = Answers()
-  for section in html.split_text("<section>").list()[1..] {
-    word = between(section, `<span lang="fi">`, "<")
-    for row in section.split_text("<tr>").list()[2..] {
-      cells = row.split_text("<td").list()[1..].map(cell => between(cell, ">", "<"))
-      add_row(edit answers, "{word} {between(row, "<th>", " ")}", cells)
-    }
-  }
-
-  answers
-}
-
-fn read_printed_tables(text: Str) -> Answers {
-  var answers = Answers()
-  for table in text.split_text("\n\n") {
-    for row in table.lines()[2..13] {
-      columns =
-        row.split_text("  ").filter(each => not each.is_blank()).map(each => "{each.trim()}")
-      add_row(edit answers, "{table.cut(' ').0} {columns[0]}", columns[1..])
-    }
-  }
-
-  answers
-}
-
-fn old_answers(words: [Text]) -> Answers {
-  var answers = Answers()
-  for word in words {
-    for case in Case.all {
-      answers["{word} {case.name} singular"] =
-        OldModule.inflect(word, case.name, false, none).sorted()
-      answers["{word} {case.name} plural"] = OldModule.inflect(word, case.name, true, none).sorted()
-    }
-  }
-
-  answers
-}
-
-// Both kinds of table have just these answers. So does the key, apart from the basic forms, and
-// its sentences are the exercises.
-fn expect_everywhere(arguments: Str, take expected: Answers) {
-  expect read_printed_tables(run_command("table {arguments}").stdout) == expected
-  expect run_command("sheets {arguments} --per-noun 99").exit_code == 0
-  expect read_tables_page(page("sheets/tables.html")) == expected
-
-  key_page = page("sheets/key.html")
-  expected.retain((name, _) => not name.ends_with("nominative singular"))
-  expect read_key(key_page) == expected
-
-  blanked = between(key_page, "<ol>\n", "</ol>")
-    .lines()
-    .map(
-      line => line.replace("<b>{between(line, "<b>", "</b>")}</b>", "<span class='blank'></span>")
-    )
-  expect between(page("sheets/exercises.html"), "<ol>\n", "\n</ol>") == blanked.join("\n")
-}
-
 test "every undisputed answer of every noun is in its place on each page" with scenarios {
   set_time_limit(120s)
   words = OldModule.headwords()
@@ -702,27 +598,11 @@ test "each pair of rulings on a dispute reaches each page" with scenarios {
   })
 }
 
-// Each line is for `added_noun`.
-fn write_nouns(lines: [Text]) {
-  saved = Rulings { rulings: [], nouns: lines.map(line => added_noun(line)) }
-  write_file("rulings.json", json.encode(saved))
-}
-
-// Returns the rows that `list` prints after the dictionary's.
-fn added_rows() -> List<Text> {
-  rows = run_command("list").stdout.lines().map(line => line.words().list().join(" "))
-  copy rows[OldModule.headwords().size..]
-}
-
-const ocean = "valta+meri valtameren valtamerta valtameriä 24"
-const town = "kaupunki kaupungin kaupunkia kaupunkeja 5 G"
-const town_row = "kaupunki a meaning type 5, like risti, with gradation G, added by you"
-
 test "the teacher's nouns are listed and compared last, in the order added" with scenarios {
   with_tool(() => {
     write_nouns([ocean, town])
     expect added_rows() == ["valtameri a meaning type 24, like uni, added by you", town_row]
-    lines = run_command("compare").stdout.lines().map(line => line.words().list().join(" "))
+    lines = squeezed_rows(run_command("compare").stdout)
     expect lines[18..] == [
       "valtameri partitive singular valtamerta only the rules awaits a ruling",
       "valtameri partitive singular valtamertä only the old module awaits a ruling",
@@ -803,11 +683,6 @@ test "of two entries for one word, the last counts" with scenarios {
     expect added_rows() == [town_row]
   })
 }
-
-const add_town = "add kaupunki kaupungin kaupunkia kaupunkeja --type 5 --gradation G --meaning town"
-const add_railway = "add rauta+tie rautatien rautatietä rautateitä --type 19 --meaning railway"
-const add_ocean = "add valta+meri valtameren valtamerta valtameriä --type 24 --meaning ocean"
-const add_factory = "add Tehdas tehtaan tehdasta tehtaita --type 41 --gradation f --meaning factory"
 
 const town_table = """
   kaupunki (town)
@@ -892,8 +767,6 @@ test "a noun is added, and its table is printed" with scenarios {
     }
   })
 }
-
-const add_month = "add kuu+kausi kuukauden kuukautta kuukausia --type 27 --meaning month"
 
 const month_table = """
   kuukausi (month)
@@ -1227,8 +1100,6 @@ test "a dispute holds its answer back, even if it's over a rare form" with scena
     expect run_command("table omena --no-rare").stdout.count("(awaits a ruling)") == 2
   })
 }
-
-const strike_hampaisiin = "rule hammas illative plural --overrule --wrong hampaisiin"
 
 const struck_tooth_table = """
   hammas (tooth)
