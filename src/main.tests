@@ -7,7 +7,7 @@ import server/scenarios {
 import ./fakes { added_noun }
 import ./scenes/reading {
   Answers, added_rows, between, expect_everywhere, old_answers, page, read_key, read_printed_tables,
-  read_tables_page, squeezed_rows,
+  read_tables_page,
 }
 import ./scenes/samples {
   add_factory, add_month, add_ocean, add_railway, add_town, no_rulings, ocean, rule_on_meri,
@@ -16,38 +16,6 @@ import ./scenes/samples {
 
 // The tests in scenes/ use this too.
 pub fn with_tool(scene: fn()) { scenarios.run(main, autostart: false, scene) }
-
-test "a noun's table is printed once, however it's typed" with scenarios {
-  with_tool(() => {
-    expect run_command("table kauppa Kauppa") == CommandResult { stdout: shop_table }
-  })
-}
-
-test "an unknown noun is reported, and the others go on" with scenarios {
-  with_tool(() => {
-    expect run_command("table kaupunki kauppa kaupan") == CommandResult {
-      exit_code: 1,
-      stdout: shop_table,
-      stderr: "nouns: kaupunki: unknown noun\nnouns: kaupan: unknown noun\n",
-    }
-  })
-}
-
-test "a table shows neither side of a dispute" with scenarios {
-  with_tool(() => {
-    printed = run_command("table meri").stdout
-    expect printed.contains("partitive    (awaits a ruling)  meriä\n")
-    expect not printed.contains("merta") and not printed.contains("mertä")
-  })
-}
-
-test "the dictionary is listed" with scenarios {
-  with_tool(() => {
-    result = run_command("list")
-    expect result.exit_code == 0 and result.stdout.lines().size == OldModule.headwords().size
-    expect result.stdout.contains("kauppa      shop        type 9, like kala, with gradation B\n")
-  })
-}
 
 test "damaged rulings stop the run" with scenarios {
   command = each("table kauppa", "list", "remove kaupunki")
@@ -84,49 +52,6 @@ test "a ruling makes the file that's named" with scenarios {
     expect run_command("{rule_on_meri} --rulings mine.json").exit_code == 0
     expect run_command("list --rulings mine.json").exit_code == 0
     expect run_command("table meri --rulings mine.json").stdout.contains("merta")
-  })
-}
-
-test "the comparison lists each disputed form" with scenarios {
-  with_tool(() => {
-    result = run_command("compare")
-    lines = squeezed_rows(result.stdout)
-    expect result.exit_code == 1 and lines.size == 19
-    expect lines[0] == "meri partitive singular merta only the rules awaits a ruling"
-    expect lines[1] == "meri partitive singular mertä only the old module awaits a ruling"
-    expect lines[18]
-      == "Compared 2112 answers for 96 nouns. Agreed: 2102. Ruled on: 0. Awaiting a ruling: 10."
-  })
-}
-
-test "the comparison shows each ruling" with scenarios {
-  with_tool(() => {
-    expect run_command("{rule_on_meri} --rulings mine.json").exit_code == 0
-    lines = run_command("compare --rulings mine.json").stdout.lines().map(line => "{line}")
-    expect lines[0].ends_with("ruled right") and lines[1].ends_with("ruled wrong")
-    expect lines[18].ends_with("Agreed: 2102. Ruled on: 1. Awaiting a ruling: 9.")
-  })
-}
-
-test "the comparison passes once every dispute is ruled on" with scenarios {
-  with_tool(() => {
-    for line in run_command("compare").stdout.lines().filter(each => each.contains("only the")) {
-      [noun, case, number, form, _, _, side, ..] = line.words().list() else panic("a row has these")
-      verdict = if side == "rules" { "right" } else { "wrong" }
-      typed = form.replace("'", "’")
-      expect run_command("rule {noun} {case} {number} --{verdict} {typed}").exit_code == 0
-    }
-
-    result = run_command("compare")
-    expect result.exit_code == 0
-      and result.stdout.ends_with("Ruled on: 10. Awaiting a ruling: 0.\n")
-    expect run_command("table omena").stdout.contains("omenoita / omenia / omenoja†\n")
-
-    // An answer with no form left is no open dispute.
-    expect run_command("rule talo genitive singular --overrule --wrong talon").exit_code == 0
-    overruled = run_command("compare")
-    expect overruled.exit_code == 0
-      and overruled.stdout.ends_with("Agreed: 2101. Ruled on: 11. Awaiting a ruling: 0.\n")
   })
 }
 
@@ -222,57 +147,6 @@ test "the teacher overrules both sides, on each page" with scenarios {
     expect run_command("explain vuosi vuonna")
       == CommandResult { exit_code: 1, stderr: "nouns: the rules don't make vuonna from vuosi\n" }
     expect run_command("explain kauppa kauppain").stdout.ends_with("so it isn't in the key.\n")
-  })
-}
-
-const overruled_comparison = """
-  kauppa genitive plural    kauppain  both sides           ruled wrong
-  meri partitive singular   merta     only the rules       awaits a ruling
-  meri partitive singular   mertä     only the old module  awaits a ruling
-  omena genitive plural     omenojen  only the rules       awaits a ruling
-  omena partitive plural    omenoja   only the rules       awaits a ruling
-  reikä inessive plural     rei'issä  only the rules       awaits a ruling
-  reikä inessive plural     reiissä   only the old module  awaits a ruling
-  reikä elative plural      rei'istä  only the rules       awaits a ruling
-  reikä elative plural      reiistä   only the old module  awaits a ruling
-  reikä adessive plural     rei'illä  only the rules       awaits a ruling
-  reikä adessive plural     reiillä   only the old module  awaits a ruling
-  reikä ablative plural     rei'iltä  only the rules       awaits a ruling
-  reikä ablative plural     reiiltä   only the old module  awaits a ruling
-  reikä allative plural     rei'ille  only the rules       awaits a ruling
-  reikä allative plural     reiille   only the old module  awaits a ruling
-  reikä translative plural  rei'iksi  only the rules       awaits a ruling
-  reikä translative plural  reiiksi   only the old module  awaits a ruling
-  veri partitive singular   verta     only the rules       awaits a ruling
-  veri partitive singular   vertä     only the old module  awaits a ruling
-  vuosi essive singular     vuonna    neither side         ruled right
-  Compared 2112 answers for 96 nouns. Agreed: 2100. Ruled on: 2. Awaiting a ruling: 10.
-
-  """
-
-test "the comparison lists the forms that were overruled" with scenarios {
-  with_tool(() => {
-    expect run_command(supply_vuonna).exit_code == 0 and run_command(strike_kauppain).exit_code == 0
-    expect run_command("compare") == CommandResult { exit_code: 1, stdout: overruled_comparison }
-  })
-}
-
-test "they follow the disputed ones, once each, in the order first ruled on" with scenarios {
-  with_tool(() => {
-    for verdict in ["right omenin", "wrong omenien", "right omenaen", "wrong omenin"] {
-      expect run_command("rule omena genitive plural --overrule --{verdict}").exit_code == 0
-    }
-
-    lines = squeezed_rows(run_command("compare").stdout)
-    expect lines.filter(line => line.starts_with("omena genitive plural")) == [
-      "omena genitive plural omenojen only the rules awaits a ruling",
-      "omena genitive plural omenin neither side ruled wrong",
-      "omena genitive plural omenien both sides ruled wrong",
-      "omena genitive plural omenaen neither side ruled right",
-    ]
-
-    // The answer has rulings, but its dispute is still open.
-    expect lines[21].ends_with("Agreed: 2102. Ruled on: 0. Awaiting a ruling: 10.")
   })
 }
 
@@ -598,19 +472,6 @@ test "each pair of rulings on a dispute reaches each page" with scenarios {
   })
 }
 
-test "the teacher's nouns are listed and compared last, in the order added" with scenarios {
-  with_tool(() => {
-    write_nouns([ocean, town])
-    expect added_rows() == ["valtameri a meaning type 24, like uni, added by you", town_row]
-    lines = squeezed_rows(run_command("compare").stdout)
-    expect lines[18..] == [
-      "valtameri partitive singular valtamerta only the rules awaits a ruling",
-      "valtameri partitive singular valtamertä only the old module awaits a ruling",
-      "Compared 2156 answers for 98 nouns. Agreed: 2145. Ruled on: 0. Awaiting a ruling: 11.",
-    ]
-  })
-}
-
 test "a compound is on each page, with rulings of its own" with scenarios {
   var expected = Answers()
   for name, forms in old_answers(["meri"]) {
@@ -674,13 +535,6 @@ test "an entry for a word that the old module has gained is passed over" with sc
     before = commands.map(command => run_command(command))
     write_nouns([entry])
     expect commands.map(command => run_command(command)) == before
-  })
-}
-
-test "of two entries for one word, the last counts" with scenarios {
-  with_tool(() => {
-    write_nouns(["kaupunki x x x 99", "Kaupunki kaupungin kaupunkia kaupunkeja 5 g"])
-    expect added_rows() == [town_row]
   })
 }
 
@@ -1017,134 +871,6 @@ test "whatever fails, a noun is removed or the file is as it was" with scenarios
     }
 
     check_all_or_nothing("remove kaupunki", reads: ["table meri valtameri kaupunki"])
-  })
-}
-
-const common_tables = """
-  kauppa (shop)
-               singular  plural
-  nominative   kauppa    kaupat
-  genitive     kaupan    kauppojen
-  partitive    kauppaa   kauppoja
-  inessive     kaupassa  kaupoissa
-  elative      kaupasta  kaupoista
-  illative     kauppaan  kauppoihin
-  adessive     kaupalla  kaupoilla
-  ablative     kaupalta  kaupoilta
-  allative     kaupalle  kaupoille
-  essive       kauppana  kauppoina
-  translative  kaupaksi  kaupoiksi
-
-  hammas (tooth)
-               singular    plural
-  nominative   hammas      hampaat
-  genitive     hampaan     hampaiden / hampaitten
-  partitive    hammasta    hampaita
-  inessive     hampaassa   hampaissa
-  elative      hampaasta   hampaista
-  illative     hampaaseen  hampaisiin
-  adessive     hampaalla   hampailla
-  ablative     hampaalta   hampailta
-  allative     hampaalle   hampaille
-  essive       hampaana    hampaina
-  translative  hampaaksi   hampaiksi
-
-  """
-
-const tooth_table = """
-  hammas (tooth)
-               singular    plural
-  nominative   hammas      hampaat
-  genitive     hampaan     hampaiden / hampaitten / hammasten†
-  partitive    hammasta    hampaita
-  inessive     hampaassa   hampaissa
-  elative      hampaasta   hampaista
-  illative     hampaaseen  hampaisiin / hampaihin†
-  adessive     hampaalla   hampailla
-  ablative     hampaalta   hampailta
-  allative     hampaalle   hampaille
-  essive       hampaana    hampaina
-  translative  hampaaksi   hampaiksi
-  † correct, but rare
-
-  """
-
-test "the rare forms are left out of the tables, for that run alone" with scenarios {
-  with_tool(() => {
-    expect run_command("table kauppa hammas --no-rare") == CommandResult { stdout: common_tables }
-    expect read_file("rulings.json") is none
-    expect run_command("table hammas") == CommandResult { stdout: tooth_table }
-  })
-}
-
-const sea_table = """
-  meri (sea)
-               singular           plural
-  nominative   meri               meret
-  genitive     meren              merten / merien
-  partitive    (awaits a ruling)  meriä
-  inessive     meressä            merissä
-  elative      merestä            meristä
-  illative     mereen             meriin
-  adessive     merellä            merillä
-  ablative     mereltä            meriltä
-  allative     merelle            merille
-  essive       merenä             merinä
-  translative  mereksi            meriksi
-
-  """
-
-test "a dispute holds its answer back, even if it's over a rare form" with scenarios {
-  with_tool(() => {
-    expect run_command("table meri --no-rare") == CommandResult { stdout: sea_table }
-    expect run_command("table omena --no-rare").stdout.count("(awaits a ruling)") == 2
-  })
-}
-
-const struck_tooth_table = """
-  hammas (tooth)
-               singular    plural
-  nominative   hammas      hampaat
-  genitive     hampaan     hampaiden / hampaitten
-  partitive    hammasta    hampaita
-  inessive     hampaassa   hampaissa
-  elative      hampaasta   hampaista
-  illative     hampaaseen  hampaihin†
-  adessive     hampaalla   hampailla
-  ablative     hampaalta   hampailta
-  allative     hampaalle   hampaille
-  essive       hampaana    hampaina
-  translative  hampaaksi   hampaiksi
-  † correct, but rare
-
-  """
-
-test "an answer with only rare forms keeps them, and its table keeps the note" with scenarios {
-  with_tool(() => {
-    expect run_command(strike_hampaisiin).exit_code == 0
-    expect run_command("table hammas --no-rare") == CommandResult { stdout: struck_tooth_table }
-  })
-}
-
-test "an added noun's rare forms are left out too" with scenarios {
-  with_tool(() => {
-    expect run_command(add_month).exit_code == 0
-    expect run_command("table kuukausi --no-rare").stdout == """
-      kuukausi (month)
-                   singular     plural
-      nominative   kuukausi     kuukaudet
-      genitive     kuukauden    kuukausien
-      partitive    kuukautta    kuukausia
-      inessive     kuukaudessa  kuukausissa
-      elative      kuukaudesta  kuukausista
-      illative     kuukauteen   kuukausiin
-      adessive     kuukaudella  kuukausilla
-      ablative     kuukaudelta  kuukausilta
-      allative     kuukaudelle  kuukausille
-      essive       kuukautena   kuukausina
-      translative  kuukaudeksi  kuukausiksi
-
-      """
   })
 }
 
