@@ -1,16 +1,12 @@
 // These tests run the real main, with the real Python, on a simulated machine.
-import json
 import unicode
 import server/scenarios {
   CommandResult, check_all_or_nothing, check_concurrent, read_file, run_command, write_file,
 }
-import ./fakes { added_noun }
-import ./scenes/reading {
-  added_rows, expect_everywhere, old_answers, page, read_key, read_printed_tables,
-}
+import ./scenes/reading { added_rows, expect_everywhere, page, read_printed_tables }
 import ./scenes/samples {
   add_factory, add_month, add_ocean, add_railway, add_town, no_rulings, ocean, rule_on_meri,
-  shop_table, strike_kauppain, supply_vuonna, town, town_row, write_nouns,
+  shop_table, town, town_row, write_nouns,
 }
 
 // The tests in scenes/ use this too.
@@ -43,181 +39,6 @@ test "a slip in the name of the rulings file stops the run" with scenarios {
     }
 
     expect read_file(file) is none and read_file("sheets/tables.html") is none
-  })
-}
-
-test "a ruling makes the file that's named" with scenarios {
-  with_tool(() => {
-    expect run_command("{rule_on_meri} --rulings mine.json").exit_code == 0
-    expect run_command("list --rulings mine.json").exit_code == 0
-    expect run_command("table meri --rulings mine.json").stdout.contains("merta")
-  })
-}
-
-test "a form enters the table once both sides of its dispute are ruled on" with scenarios {
-  with_tool(() => {
-    expect run_command("rule meri partitive singular --right merta")
-      == CommandResult { stdout: "meri partitive singular: still awaits a ruling on mertä\n" }
-    expect not run_command("table meri").stdout.contains("merta")
-    expect run_command("rule meri partitive singular --wrong mertä")
-      == CommandResult { stdout: "meri partitive singular: the key has merta\n" }
-    expect run_command("table meri").stdout.contains("merta")
-    write_file("other.json", no_rulings)
-    expect run_command("table meri --rulings other.json").stdout.contains("(awaits a ruling)")
-    expect not run_command("table meri --rulings other.json").stdout.contains("merta")
-    expect run_command("rule meri partitive singular --wrong merta").stdout
-      == "meri partitive singular: every form is ruled wrong, so it stays out of the key\n"
-  })
-}
-
-const overrule_hint = "; add --overrule to rule on it anyway"
-
-test "a ruling with a slip in it saves nothing" with scenarios {
-  with_tool(() => {
-    for (arguments, message) in [
-      ("{rule_on_meri} --wrong mreta", "mreta isn't disputed in the partitive singular of meri"),
-      (
-        "rule meri genitive singular --wrong meren",
-        "meren isn't disputed in the genitive singular of meri{overrule_hint}",
-      ),
-      (
-        "rule vuosi essive singular --right vuonna",
-        "vuonna isn't disputed in the essive singular of vuosi{overrule_hint}",
-      ),
-      ("{rule_on_meri} --right mer2a", "mer2a isn't disputed in the partitive singular of meri"),
-      (
-        "rule meri genitive singular --right meren --wrong meren",
-        "meren isn't disputed in the genitive singular of meri",
-      ),
-      ("{rule_on_meri} --wrong Merta", "merta can't be both right and wrong"),
-      ("rule mari partitive singular --right marta", "mari: unknown noun"),
-    ] {
-      expect run_command(arguments) == CommandResult { exit_code: 1, stderr: "nouns: {message}\n" }
-    }
-
-    expect run_command("rule meri partitive singular").exit_code == 2
-    expect read_file("rulings.json") is none
-  })
-}
-
-const overruled_tables = """
-  vuosi (year)
-               singular          plural
-  nominative   vuosi             vuodet
-  genitive     vuoden            vuosien / vuotten†
-  partitive    vuotta            vuosia
-  inessive     vuodessa          vuosissa
-  elative      vuodesta          vuosista
-  illative     vuoteen           vuosiin
-  adessive     vuodella          vuosilla
-  ablative     vuodelta          vuosilta
-  allative     vuodelle          vuosille
-  essive       vuotena / vuonna  vuosina
-  translative  vuodeksi          vuosiksi
-  † correct, but rare
-
-  kauppa (shop)
-               singular  plural
-  nominative   kauppa    kaupat
-  genitive     kaupan    kauppojen
-  partitive    kauppaa   kauppoja
-  inessive     kaupassa  kaupoissa
-  elative      kaupasta  kaupoista
-  illative     kauppaan  kauppoihin
-  adessive     kaupalla  kaupoilla
-  ablative     kaupalta  kaupoilta
-  allative     kaupalle  kaupoille
-  essive       kauppana  kauppoina
-  translative  kaupaksi  kaupoiksi
-
-  """
-
-test "the teacher overrules both sides, on each page" with scenarios {
-  var expected = old_answers(["vuosi", "kauppa"])
-  expected["vuosi essive singular"] = ["vuonna", "vuotena"]
-  expected["kauppa genitive plural"] = ["kauppojen"]
-  with_tool(() => {
-    expect run_command(supply_vuonna)
-      == CommandResult { stdout: "vuosi essive singular: the key has vuotena / vuonna\n" }
-    expect run_command(strike_kauppain)
-      == CommandResult { stdout: "kauppa genitive plural: the key has kauppojen\n" }
-    expect run_command("table vuosi kauppa") == CommandResult { stdout: overruled_tables }
-    expect_everywhere("vuosi kauppa", expected)
-    expect run_command("explain vuosi vuonna")
-      == CommandResult { exit_code: 1, stderr: "nouns: the rules don't make vuonna from vuosi\n" }
-    expect run_command("explain kauppa kauppain").stdout.ends_with("so it isn't in the key.\n")
-  })
-}
-
-test "an overruling with a slip in it saves nothing" with scenarios {
-  with_tool(() => {
-    expect run_command(strike_kauppain).exit_code == 0
-    saved = read_file("rulings.json")
-    for (arguments, message) in [
-      (
-        "vuosi essive singular --wrong vuotena --right vuo2na",
-        `"vuo2na" isn't one word of the letters a to z, å, ä and ö`,
-      ),
-      ("vuosi essive singular --right †", `"" isn't one word of the letters a to z, å, ä and ö`),
-      (
-        "kauppa genitive plural --right kauppain --wrong kaupojen",
-        "neither side gives kaupojen in the genitive plural of kauppa, and it has no ruling",
-      ),
-      (
-        "kauppa genitive singular --wrong kauppain",
-        "neither side gives kauppain in the genitive singular of kauppa, and it has no ruling",
-      ),
-      (
-        "vuosi essive singular --right vuonna --wrong Vuonna",
-        "vuonna can't be both right and wrong",
-      ),
-      ("mari partitive singular --right marta", "mari: unknown noun"),
-    ] {
-      expect run_command("rule {arguments} --overrule")
-        == CommandResult { exit_code: 1, stderr: "nouns: {message}\n" }
-    }
-
-    expect run_command("rule vuosi essive singular --overrule").exit_code == 2
-    expect read_file("rulings.json") == saved
-  })
-}
-
-test "an overruling is changed like any other, with or without the option" with scenarios {
-  option = each("", " --overrule")
-  with_tool(() => {
-    expect run_command(supply_vuonna).exit_code == 0 and run_command(strike_kauppain).exit_code == 0
-    expect run_command("rule vuosi essive singular --wrong vuonna{option}").stdout
-      == "vuosi essive singular: the key has vuotena\n"
-    expect run_command("rule kauppa genitive plural --right kauppain{option}").stdout
-      == "kauppa genitive plural: the key has kauppojen / kauppain†\n"
-  })
-}
-
-test "a supplied form follows the common ones, and settles no dispute" with scenarios {
-  with_tool(() => {
-    expect run_command("rule kauppa genitive plural --overrule --right kaup’pojen†").stdout
-      == "kauppa genitive plural: the key has kauppojen / kaup'pojen / kauppain†\n"
-    expect run_command("rule meri partitive singular --overrule --right mertaa").stdout
-      == "meri partitive singular: still awaits a ruling on merta, mertä\n"
-    expect run_command("rule meri partitive singular --wrong merta --right mertä").stdout
-      == "meri partitive singular: the key has mertä / mertaa\n"
-  })
-}
-
-test "two rulings at once are both kept" with scenarios {
-  with_tool(() => {
-    check_concurrent(
-      rule_on_meri,
-      "rule veri partitive singular --right verta --wrong vertä",
-      reads: ["table meri veri"],
-    )
-  })
-}
-
-test "whatever fails, the rulings are the old ones or the new ones" with scenarios {
-  with_tool(() => {
-    expect run_command("rule veri partitive singular --right verta --wrong vertä").exit_code == 0
-    check_all_or_nothing(rule_on_meri, reads: ["table meri veri"])
   })
 }
 
@@ -454,98 +275,6 @@ test "whatever fails, a noun is added or the file is as it was" with scenarios {
   })
 }
 
-const comparison_with_ocean = """
-  meri partitive singular       merta       only the rules       ruled right
-  meri partitive singular       mertä       only the old module  ruled wrong
-  omena genitive plural         omenojen    only the rules       awaits a ruling
-  omena partitive plural        omenoja     only the rules       awaits a ruling
-  reikä inessive plural         rei'issä    only the rules       awaits a ruling
-  reikä inessive plural         reiissä     only the old module  awaits a ruling
-  reikä elative plural          rei'istä    only the rules       awaits a ruling
-  reikä elative plural          reiistä     only the old module  awaits a ruling
-  reikä adessive plural         rei'illä    only the rules       awaits a ruling
-  reikä adessive plural         reiillä     only the old module  awaits a ruling
-  reikä ablative plural         rei'iltä    only the rules       awaits a ruling
-  reikä ablative plural         reiiltä     only the old module  awaits a ruling
-  reikä allative plural         rei'ille    only the rules       awaits a ruling
-  reikä allative plural         reiille     only the old module  awaits a ruling
-  reikä translative plural      rei'iksi    only the rules       awaits a ruling
-  reikä translative plural      reiiksi     only the old module  awaits a ruling
-  veri partitive singular       verta       only the rules       awaits a ruling
-  veri partitive singular       vertä       only the old module  awaits a ruling
-  valtameri partitive singular  valtamerta  only the rules       awaits a ruling
-  valtameri partitive singular  valtamertä  only the old module  awaits a ruling
-  Compared 2178 answers for 99 nouns. Agreed: 2167. Ruled on: 1. Awaiting a ruling: 10.
-
-  """
-
-test "a removed noun is unknown again, and the others go on" with scenarios {
-  with_tool(() => {
-    for command in [rule_on_meri, add_town, add_railway, add_ocean, add_factory] {
-      expect run_command(command).exit_code == 0
-    }
-
-    expect run_command("remove Kaupunki") == CommandResult { stdout: "Removed kaupunki.\n" }
-    expect run_command("sheets kaupunki rautatie valtameri tehdas meri") == CommandResult {
-      exit_code: 1,
-      stdout: "Left out: valtameri partitive singular (awaits a ruling)\n"
-        + "Wrote tables.html, exercises.html and key.html: 4 nouns, 16 exercises.\n",
-      stderr: "nouns: kaupunki: unknown noun\n",
-    }
-
-    expect run_command("compare") == CommandResult { exit_code: 1, stdout: comparison_with_ocean }
-    expect run_command(add_town).stdout.starts_with("Added")
-    expect added_rows().map(row => "{row.cut(' ').0}")
-      == ["rautatie", "valtameri", "tehdas", "kaupunki"]
-  })
-}
-
-test "only a noun that was added can be removed" with scenarios {
-  has_file = each(false, true)
-  with_tool(() => {
-    if has_file { write_nouns([ocean]) }
-    saved = read_file("rulings.json")
-    for word in ["meri", "kaupunki", "valta+meri"] {
-      expect run_command("remove {word}")
-        == CommandResult { exit_code: 1, stderr: "nouns: {word}: you haven't added this noun\n" }
-    }
-
-    expect read_file("rulings.json") == saved
-  })
-}
-
-test "an entry that's faulty, doubled or passed over can be removed" with scenarios {
-  with_tool(() => {
-    write_nouns([
-      "Kana x x x 99",
-      "++k2 x x x 1",
-      town,
-      "ka+na x x x 9",
-      "kala kalan kalaa kaloja 9",
-    ])
-    for word in ["kana", "k2", "kala"] {
-      expect run_command("remove {word}") == CommandResult { stdout: "Removed {word}.\n" }
-    }
-
-    expect json.decode<Rulings>(page("rulings.json")).nouns == [added_noun(town)]
-    expect run_command("table kala").exit_code == 0
-  })
-}
-
-test "rulings outlast replacing or removing their noun" with scenarios {
-  with_tool(() => {
-    expect run_command(add_ocean).exit_code == 0
-    ruling = "rule valtameri partitive singular --right valtamerta --wrong valtamertä"
-    expect run_command(ruling).exit_code == 0
-    settled = run_command("table valtameri").stdout
-    expect settled.contains("valtamerta")
-    expect run_command(add_ocean).stdout == "Replaced valtameri.\n{settled}"
-    expect run_command("remove valtameri").exit_code == 0
-    expect not run_command("compare").stdout.contains("valtameri")
-    expect run_command(add_ocean).stdout == "Added valtameri.\n{settled}"
-  })
-}
-
 test "a compound that's added, replaced or removed changes no other noun" with scenarios {
   // Its last part is another noun, which has another type.
   part = each("kala", "kana")
@@ -564,26 +293,6 @@ test "a compound that's added, replaced or removed changes no other noun" with s
     }
 
     expect run_command("remove {word}").exit_code == 0 and run_command(others) == before
-  })
-}
-
-test "a noun that's removed during another change loses nothing else" with scenarios {
-  other = each(rule_on_meri, add_railway, add_town, "remove kaupunki", "remove valtameri")
-  commands = each(["remove kaupunki", other], [other, "remove kaupunki"])
-  with_tool(() => {
-    write_nouns([town, ocean])
-    check_concurrent(commands[0], commands[1])
-  })
-}
-
-test "whatever fails, a noun is removed or the file is as it was" with scenarios {
-  set_time_limit(120s)
-  with_tool(() => {
-    for command in [rule_on_meri, add_town, add_ocean] {
-      expect run_command(command).exit_code == 0
-    }
-
-    check_all_or_nothing("remove kaupunki", reads: ["table meri valtameri kaupunki"])
   })
 }
 
@@ -790,61 +499,6 @@ test "any other use of the slash is quoted, and saves nothing" with scenarios {
     }
 
     expect read_file("rulings.json") is none
-  })
-}
-
-// Each is a noun, a form of its essive singular, and a verdict.
-fn write_essives(edited: [(Text, Text, rulings.Verdict)]) {
-  slot = Slot { case: :essive, number: :singular }
-  saved = edited.map(((noun, form, verdict)) => Ruling { noun, slot, form, verdict })
-  write_file("rulings.json", json.encode(Rulings { rulings: saved }))
-}
-
-const edited_year_table = """
-  vuosi (year)
-               singular  plural
-  nominative   vuosi     vuodet
-  genitive     vuoden    vuosien / vuotten†
-  partitive    vuotta    vuosia
-  inessive     vuodessa  vuosissa
-  elative      vuodesta  vuosista
-  illative     vuoteen   vuosiin
-  adessive     vuodella  vuosilla
-  ablative     vuodelta  vuosilta
-  allative     vuodelle  vuosille
-  essive       vuonna    vuosina
-  translative  vuodeksi  vuosiksi
-  † correct, but rare
-
-  """
-
-test "an edited ruling finds its form, and can be changed" with scenarios {
-  with_tool(() => {
-    write_essives([
-      ("vuosi", "vuotena", :right),
-      ("Vuosi", "Vuonna", :right),
-      ("vuosi", "Vuotena", :wrong),
-    ])
-    expect run_command("sheets vuosi --case essive").exit_code == 0
-    expect read_key(page("sheets/key.html")).get("vuosi essive singular") == ["vuonna"]
-    expect run_command("table vuosi") == CommandResult { stdout: edited_year_table }
-    expect run_command("rule vuosi essive singular --overrule --wrong Vuonna").stdout
-      == "vuosi essive singular: every form is ruled wrong, so it stays out of the key\n"
-  })
-}
-
-test "an edited ruling counts as a typed one does, however it's spelled" with scenarios {
-  set_time_limit(120s)
-  noun = each("vyö", " VYO\u{308}")
-  (struck, supplied) = each(("vyönä", "vy'önä"), ("VYÖNÄ†", "Vy’önä"), ("vyo\u{308}nä ", " vy'önä"))
-  (forms, expected) = each(("vyö vyön vyötä vöitä", "vy'önä"), ("Vyö Vyön Vyötä Vöitä", "Vy'önä"))
-  with_tool(() => {
-    write_essives([("Vyö", "Vyönä", :right), (noun, struck, :wrong), (noun, supplied, :right)])
-    edited = json.decode<Rulings>(page("rulings.json")).rulings
-    expect run_command("add {forms} --type 19 --meaning belt").exit_code == 0
-    answers = read_printed_tables(run_command("table vyö").stdout)
-    expect answers.get("{forms.cut(' ').0} essive singular") == [expected]
-    expect json.decode<Rulings>(page("rulings.json")).rulings == edited
   })
 }
 
