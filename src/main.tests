@@ -8,12 +8,23 @@ import ./scenes/samples { add_town, rule_on_meri, shop_table, town, town_row, wr
 pub fn with_tool(scene: fn()) { scenarios.run(main, autostart: false, scene) }
 
 test "damaged rulings stop the run" with scenarios {
-  command = each("table kauppa", "list", "remove kaupunki")
+  command = each(
+    "list",
+    "table kauppa",
+    "sheets kauppa",
+    "explain kauppa kaupan",
+    "compare",
+    rule_on_meri,
+    add_town,
+    "remove kaupunki",
+  )
+  damaged = each("[", `{"rulings": [`)
   with_tool(() => {
-    write_file("rulings.json", "[")
+    write_file("rulings.json", damaged)
     result = run_command(command)
     expect result.exit_code == 2 and result.stdout == ""
     expect result.stderr.starts_with("nouns: can't read the rulings: ")
+    expect read_file("rulings.json") == damaged and read_file("sheets/key.html") is none
   })
 }
 
@@ -47,6 +58,7 @@ test "a faulty entry of the teacher's is reported, and the others go on" with sc
     for command in [
       "list",
       "compare",
+      "table kana",
       "sheets kana kaupunki",
       "explain kana kanan",
       "rule kana genitive singular --overrule --right kanan",

@@ -208,6 +208,7 @@ test "a noun that's refused saves nothing" with scenarios {
         "kana: the rules make the partitive plural kania, not kanoja",
       ),
       ("Kala kalan kalaa kaloja --type 9 --meaning fish", "kala: the old module already has kala"),
+      ("Kala kalan kalaa kalia --type 42 --meaning fish", "kala: the old module already has kala"),
       (
         "ka+la kalan kalaa kaloja --type 9 --meaning fish",
         "ka+la: the old module already has kala",

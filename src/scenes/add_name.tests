@@ -69,6 +69,32 @@ test "a name keeps its capital" with scenarios {
   })
 }
 
+const south_table = """
+  Etelä-Suomi (the south)
+               singular        plural
+  nominative   Etelä-Suomi     Etelä-Suomet
+  genitive     Etelä-Suomen    Etelä-Suomien
+  partitive    Etelä-Suomea    Etelä-Suomia
+  inessive     Etelä-Suomessa  Etelä-Suomissa
+  elative      Etelä-Suomesta  Etelä-Suomista
+  illative     Etelä-Suomeen   Etelä-Suomiin
+  adessive     Etelä-Suomella  Etelä-Suomilla
+  ablative     Etelä-Suomelta  Etelä-Suomilta
+  allative     Etelä-Suomelle  Etelä-Suomille
+  essive       Etelä-Suomena   Etelä-Suomina
+  translative  Etelä-Suomeksi  Etelä-Suomiksi
+
+  """
+
+test "a name keeps its capital after a hyphen, until it's removed" with scenarios {
+  forms = "Etelä-Suomi Etelä-Suomen Etelä-Suomea Etelä-Suomia"
+  with_tool(() => {
+    expect run_command("add {forms} --type 7 --meaning 'the south'")
+      == CommandResult { stdout: "Added Etelä-Suomi.\n{south_table}" }
+    expect run_command("remove ETELÄ-SUOMI") == CommandResult { stdout: "Removed Etelä-Suomi.\n" }
+  })
+}
+
 test "a name has its capitals wherever it's shown, and differs in nothing else" with scenarios {
   set_time_limit(120s)
   (typed, shown) = each(

@@ -32,6 +32,32 @@ test "with two genitives, vihko has both sets of forms" with scenarios {
   })
 }
 
+const skin_table = """
+  nahka (skin)
+               singular            plural
+  nominative   nahka               nahat / nahkat
+  genitive     nahan / nahkan      nahkojen / nahkain†
+  partitive    nahkaa              nahkoja
+  inessive     nahassa / nahkassa  nahoissa / nahkoissa
+  elative      nahasta / nahkasta  nahoista / nahkoista
+  illative     nahkaan             nahkoihin
+  adessive     nahalla / nahkalla  nahoilla / nahkoilla
+  ablative     nahalta / nahkalta  nahoilta / nahkoilta
+  allative     nahalle / nahkalle  nahoille / nahkoille
+  essive       nahkana             nahkoina
+  translative  nahaksi / nahkaksi  nahoiksi / nahkoiksi
+  † correct, but rare
+
+  """
+
+test "with two genitives, a rare form that both give is there once" with scenarios {
+  with_tool(() => {
+    expect run_command(
+      "add nahka 'nahkan / nahan' nahkaa nahkoja --type 9 --gradation D --meaning skin"
+    ) == CommandResult { stdout: "Added nahka.\n{skin_table}" }
+  })
+}
+
 test "with two genitives, a form is explained as it is with its own alone" with scenarios {
   with_tool(() => {
     expect add_notebook("vihon").exit_code == 0

@@ -39,9 +39,20 @@ test "an explanation that passes through every stage is printed in full" with sc
   })
 }
 
+const sea_explained = """
+  meri → merta (partitive singular)
+    mere+singular+partitive  dictionary     The stem is mere: type 24, like uni.
+    mere+tA                  endings        After two vowels or a consonant, the partitive ends in -tA.
+    mer+tA                   endings        The stem loses its e before -tA and -ten.
+    mer+ta                   vowel harmony  Meri and veri take a in the partitive singular, though they have no back vowel.
+    merta                    spelling       The ending joins the stem.
+  The old module disagrees on the partitive singular, which awaits your ruling.
+
+  """
+
 test "an explanation says when its form isn't in the key" with scenarios {
   with_tool(() => {
-    expect run_command("explain meri merta").stdout.ends_with("which awaits your ruling.\n")
+    expect run_command("explain meri merta") == CommandResult { stdout: sea_explained }
     _ = run_command("rule meri partitive singular --wrong merta")
     expect run_command("explain meri merta").stdout.ends_with("so it isn't in the key.\n")
   })

@@ -55,6 +55,22 @@ test "this week's nouns become tables, exercises and a key" with scenarios {
   })
 }
 
+test "the week in README.md runs as it's shown" with scenarios {
+  wrote = "Wrote tables.html, exercises.html and key.html:"
+  left_out = "Left out: meri partitive singular (awaits a ruling)"
+  options = "--case illative --case genitive --per-noun 3 --seed 2 --out sheets/week2"
+  with_tool(() => {
+    for (command, printed) in [
+      ("sheets kauppa käsi meri", "{left_out}\n{wrote} 3 nouns, 12 exercises."),
+      ("{rule_on_meri}", "meri partitive singular: the key has merta"),
+      ("sheets kauppa käsi meri", "{wrote} 3 nouns, 12 exercises."),
+      ("sheets talo {options}", "{wrote} 1 noun, 3 exercises."),
+    ] {
+      expect run_command(command) == CommandResult { stdout: "{printed}\n" }
+    }
+  })
+}
+
 test "the key has every correct form" with scenarios {
   with_tool(() => {
     expect run_command("sheets paperi --case genitive --out week2").exit_code == 0
