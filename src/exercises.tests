@@ -1,9 +1,6 @@
 import ./comparison { Compared }
+import ./key { tables_of }
 import ./rulings { Ruling, Rulings }
-
-fn tables_of(words: [Text]) -> List<Table> {
-  words.map(word => Table.of(Compared.of(word), Rulings { rulings: [] }))
-}
 
 fn name(exercise: Exercise) -> Text { "{exercise.noun.word} {exercise.slot.name()}" }
 

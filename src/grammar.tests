@@ -9,6 +9,7 @@ fn marked(form: Form) -> Text {
   if form.is_rare { "{form.text}†" } else { form.text }
 }
 
+// The dictionary has no nouns like these, so they're added.
 const unlisted_nouns = """
   päärynä päärynän päärynää päärynöitä 11
   kerroin kertoimen kerrointa kertoimia 33 K
@@ -17,15 +18,13 @@ const unlisted_nouns = """
   ruis rukiin ruista rukiita 41 D
   ori oriin oritta oriita 48
   idea idean ideaa ideoita 12
+  tee teen teetä teitä 18
+  voi voin voita voita 18
+  täi täin täitä täitä 18
+  pii piin piitä piitä 18
   """
 
-// The dictionary has no noun of type 18 like these, so the old module is made to give their
-// entries.
 fn find(word: Str) -> Noun {
-  if word is "tee" | "voi" | "täi" | "pii" {
-    OldModule.lookup.answer_next(Entry { kotus_type: 18, gradation: "", stem: word, english: "it" })
-  }
-
   Noun.find(word, unlisted_nouns.lines().map(line => added_noun(line)))
 }
 

@@ -3,6 +3,11 @@ import ./rulings { Ruling }
 
 const partitive = Slot { case: :partitive, number: :singular }
 
+// Returns the tables of these nouns of the dictionary, before any ruling.
+pub fn tables_of(words: [Text]) -> List<Table> {
+  words.map(word => Table.of(Compared.of(word), Rulings { rulings: [] }))
+}
+
 fn cell_of(by_rules: [Text], by_old_module: [Text]) -> Cell {
   Cell {
     slot: partitive,

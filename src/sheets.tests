@@ -1,14 +1,9 @@
 import sim
 import system { FakeDisk }
-import ./comparison { Compared }
+import ./key { tables_of }
 import ./old_module { Entry, OldModule }
-import ./rulings { Rulings }
 
 with Fs, Disk, FileInfo, FileControl = FakeDisk.new()
-
-fn tables_of(words: [Text]) -> List<Table> {
-  words.map(word => Table.of(Compared.of(word), Rulings { rulings: [] }))
-}
 
 fn items_of(html: Str) -> List<Text> {
   html.lines().filter(line => line.starts_with("<li>")).map(line => "{line}")

@@ -2,17 +2,14 @@
 # Puts faulty entries in the real Python, in a copy of the built program, $PROGRAM. A fake can't
 # show what happens to a value that doesn't fit the port.
 set -eu
+. "$(dirname "$0")/helpers.sh"
 
-name=$(basename "$PROGRAM")
-cp -R "$PROGRAM" "$PROGRAM.foreign" .
-module=$(echo "$name".foreign/src.old_module.*/project)
-rm -rf "$module/__pycache__"
 known=$("$PROGRAM" list | wc -l)
 
 # Each of 9 odd values goes in each of an entry's 5 fields, in place of the entry, and in place of
 # its headword.
 faults=$((9 * 7))
-cat >> "$module/taivutus.py" <<'PYTHON'
+extend_old_module <<'PYTHON'
 ODD = [None, True, 1.5, 10**20, -10**20, b"o", ("o",), "\ud800", "o\udc80o"]
 for row, odd in zip("abcdefghi", ODD, strict=True):
     for at, column in enumerate("abcde"):
@@ -26,12 +23,10 @@ PYTHON
 
 # Runs the copy, which has to ask for attention and print this many lines on standard error.
 expect_reports() {
-  expected=$1
+  reports=$1
   shift
-  code=0
-  "./$name" "$@" > out 2> err || code=$?
-  [ "$code" = 1 ] || { echo "$*: exit code $code, not 1: $(cat err)"; exit 1; }
-  [ "$(wc -l < err)" -eq "$expected" ] || { echo "$*: not $expected reports: $(cat err)"; exit 1; }
+  expect_exit 1 "$@"
+  [ "$(wc -l < err)" -eq "$reports" ] || { echo "$*: not $reports reports: $(cat err)"; exit 1; }
 }
 
 expect_reports $faults list

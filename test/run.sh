@@ -1,24 +1,7 @@
 #!/bin/sh
 # Runs a teacher's week through the built program, $PROGRAM, with the whole dictionary.
 set -eu
-
-# Runs the program, saves what it prints in the files out and err, and checks its exit code.
-expect_exit() {
-  expected=$1
-  shift
-  code=0
-  "$PROGRAM" "$@" > out 2> err || code=$?
-  [ "$code" = "$expected" ] || { echo "$*: exit code $code, not $expected: $(cat err)"; exit 1; }
-}
-
-expect_text() {
-  grep -qF -- "$2" "$1" || { echo "expected '$2' in $1"; exit 1; }
-}
-
-expect_count() {
-  count=$(grep -cF -- "$2" "$1" || true)
-  [ "$count" = "$3" ] || { echo "expected $3 lines with '$2' in $1, not $count"; exit 1; }
-}
+. "$(dirname "$0")/helpers.sh"
 
 expect_exit 0 list
 nouns=$(cut -d ' ' -f 1 out)
@@ -30,30 +13,30 @@ expect_text out 'Awaiting a ruling: 10.'
 
 # Every slot is asked, apart from the basic forms and the ten that are disputed.
 expect_exit 0 sheets $nouns --per-noun 99
-expect_count sheets/tables.html '<section>' $((total))
-expect_count sheets/exercises.html '<li>' $((total * 21 - 10))
-expect_count sheets/key.html '<b>' $((total * 21 - 10))
-expect_count sheets/key.html "issä</b> on parasta?</span> <span class=\"hint\">reikä" 0
+expect_lines_with sheets/tables.html '<section>' $((total))
+expect_lines_with sheets/exercises.html '<li>' $((total * 21 - 10))
+expect_lines_with sheets/key.html '<b>' $((total * 21 - 10))
+expect_lines_with sheets/key.html "issä</b> on parasta?</span> <span class=\"hint\">reikä" 0
 
 expect_exit 0 rule reikä inessive plural --right "rei'issä" --wrong reiissä
 expect_exit 0 sheets $nouns --per-noun 99
-expect_count sheets/key.html '<b>' $((total * 21 - 9))
-expect_count sheets/key.html "issä</b> on parasta?</span> <span class=\"hint\">reikä" 1
-expect_count sheets/key.html reiissä 0
+expect_lines_with sheets/key.html '<b>' $((total * 21 - 9))
+expect_lines_with sheets/key.html "issä</b> on parasta?</span> <span class=\"hint\">reikä" 1
+expect_lines_with sheets/key.html reiissä 0
 
 # An overruling changes the key, but neither the exercises nor their code.
 cp sheets/exercises.html handed_out.html
 expect_exit 0 rule vuosi essive singular --overrule --right vuonna
 expect_exit 0 sheets $nouns --per-noun 99
-expect_count sheets/key.html '<b>vuotena / vuonna</b>' 1
+expect_lines_with sheets/key.html '<b>vuotena / vuonna</b>' 1
 cmp sheets/exercises.html handed_out.html
 sheet_code=$(grep -E -o 'Sheet [A-Z0-9]{6}<' handed_out.html)
-expect_count sheets/key.html "$sheet_code" 1
+expect_lines_with sheets/key.html "$sheet_code" 1
 
 # Leaving out the rare forms changes the tables alone.
 expect_exit 0 sheets $nouns --per-noun 99 --no-rare --out beginners
-expect_count sheets/tables.html '† correct, but rare' 36
-expect_count beginners/tables.html '†' 0
+expect_lines_with sheets/tables.html '† correct, but rare' 36
+expect_lines_with beginners/tables.html '†' 0
 cmp sheets/exercises.html beginners/exercises.html
 cmp sheets/key.html beginners/key.html
 
