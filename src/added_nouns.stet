@@ -3,6 +3,7 @@ import json { Json }
 import unicode
 import ./nouns { Gradation, NounType }
 import ./old_module { Entry, LentEntry }
+import ./spelling
 
 // What she gave for one noun. It may have been edited by hand, so nothing in it is trusted.
 pub data AddedNoun {
@@ -17,11 +18,8 @@ pub data AddedNoun {
 
 pub AddedNoun is Json { kotus_type as "type" }
 
-// A plus only marks where a compound's part begins, and isn't part of the word.
-pub fn spelled(typed: Str) -> Text { nouns.normalize(typed.replace("+", "")) }
-
 // Returns the word that the noun is known by.
-pub fn AddedNoun.word(self) -> Text { spelled(@headword) }
+pub fn AddedNoun.word(self) -> Text { spelling.for_matching_without_plus(@headword) }
 
 // A plus or a space before the first letter isn't part of the word.
 fn begins_with_capital(typed: Str) -> Bool {
@@ -36,7 +34,7 @@ fn AddedNoun.is_name(self) -> Bool {
 
 // Gives a form the capitals of a name: at its start, and after each hyphen where the headword has
 // one. Parts are matched by their order, since a form that she supplied may be spelled otherwise.
-pub fn AddedNoun.written(self, form: Str) -> Text {
+pub fn AddedNoun.for_display(self, form: Str) -> Text {
   if not @is_name() { return form }
   has_capital = @headword.split('-').map(part => begins_with_capital(part))
   var parts = List<Text>()
@@ -92,7 +90,7 @@ pub fn without_entry(added: [AddedNoun], word: Str) -> List<AddedNoun> {
 }
 
 fn AddedNoun.parts(self) -> List<Text> {
-  nouns.normalize(@headword).replace("+", "-").split('-').map(part => "{part}")
+  spelling.for_matching(@headword).replace("+", "-").split('-').map(part => "{part}")
 }
 
 // Returns the part that's inflected, such as tie in rauta+tie.
@@ -105,12 +103,12 @@ pub fn AddedNoun.prefix(self) -> Text { @word().trim_suffix(@last_part()) }
 pub fn AddedNoun.two_genitives(self) -> (Text, Text)? {
   (first, second) = @genitive.cut('/')
   rest = try second
-  (spelled(first), spelled(rest))
+  (spelling.for_matching_without_plus(first), spelling.for_matching_without_plus(rest))
 }
 
 // Says what's wrong with what she gave, beyond what every entry is checked for.
 pub fn AddedNoun.fault(self) -> Text? {
-  if not @parts().all(part => nouns.is_letters(part)) {
+  if not @parts().all(part => spelling.is_letters(part)) {
     return "the headword has to be of a to z, å, ä and ö, with + or - only between two letters"
   }
 
@@ -138,7 +136,7 @@ pub fn AddedNoun.entry(self) -> Entry {
   if NounType.all.first_where(each => each.kotus == @kotus_type) is some(kind) {
     stem = vowel_stem(stem, kind)
     if Gradation.all.first_where(each => each.letter == letter) is some(gradation) {
-      stem = strong_stem(stem, kind, gradation, spelled(@genitive))
+      stem = strong_stem(stem, kind, gradation, spelling.for_matching_without_plus(@genitive))
     }
   }
 
@@ -150,7 +148,8 @@ pub fn AddedNoun.entry(self) -> Entry {
 pub fn AddedNoun.lent_entry(self) -> LentEntry {
   prefix = @prefix()
   entry = @entry()
-  stems = @genitive.split('/').map(form => "{spelled(form).trim_prefix(prefix).trim_suffix("n")}")
+  stems = @genitive.split('/')
+    .map(form => "{spelling.for_matching_without_plus(form).trim_prefix(prefix).trim_suffix("n")}")
   weak_stems = stems.sorted_by(stem => stem == entry.stem)
   LentEntry { prefix, entry, weak_stems }
 }

@@ -47,12 +47,12 @@ test "the genitive says where a lost k was" {
 const name = added_noun("Etelä-Suomi Etelä-Suomen Etelä-Suomea Etelä-Suomia 7")
 
 // A form that the teacher supplies, or edits into her file, needn't look like the headword.
-expect name.written("eteläsuomessa") == "Eteläsuomessa"
-expect name.written("ä-šuomi-a") == "Ä-Šuomi-a"
-expect name.written("-") == "-"
-expect name.written("ıso-ſuomi") == "ıso-ſuomi"
+expect name.for_display("eteläsuomessa") == "Eteläsuomessa"
+expect name.for_display("ä-šuomi-a") == "Ä-Šuomi-a"
+expect name.for_display("-") == "-"
+expect name.for_display("ıso-ſuomi") == "ıso-ſuomi"
 
 test "capitals never turn one form into another" (start: Text, end: Text) {
-  form = nouns.normalize("{start}-{end}")
-  expect nouns.normalize(name.written(form)) == form
+  form = spelling.for_matching("{start}-{end}")
+  expect spelling.for_matching(name.for_display(form)) == form
 }

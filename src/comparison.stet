@@ -4,6 +4,7 @@ import ./grammar { Form, Paradigm }
 import ./nouns { Noun }
 import ./old_module { OldModule }
 import ./slots { Slot }
+import ./spelling
 
 // What each side gives for one slot of a noun.
 pub data Cell { slot: Slot, by_rules: List<Form>, by_old_module: List<Text> }
@@ -52,7 +53,7 @@ spec fn fits_genitive(paradigm: Paradigm, own: AddedNoun) -> Bool {
 }
 
 spec fn makes(paradigm: Paradigm, slot: Slot, typed: Str) -> Bool {
-  paradigm.forms(slot).any(form => form.text == added_nouns.spelled(typed))
+  paradigm.forms(slot).any(form => form.text == spelling.for_matching_without_plus(typed))
 }
 
 // The old module was asked for this slot of the noun, and its side of the cell is its whole answer.
@@ -62,7 +63,7 @@ pub spec fn Cell.has_old_forms_of(self, noun: Noun) -> Bool {
       and lent == noun.lent_entry()
       and case == @slot.case.name
       and is_plural == (@slot.number == :plural)
-      and @by_old_module == given.map(form => nouns.normalize(form))
+      and @by_old_module == given.map(form => spelling.for_matching(form))
   }
 }
 
@@ -107,7 +108,7 @@ fn first_misfit(paradigm: Paradigm, own: AddedNoun) -> Text? {
 fn misfit(paradigm: Paradigm, slot: Slot, typed: Str) -> Text? {
   claim (result is none) == makes(paradigm, slot, typed)
 
-  given = added_nouns.spelled(typed)
+  given = spelling.for_matching_without_plus(typed)
   made = paradigm.forms(slot).map(form => form.text)
   if made.has(given) { return none }
   "the rules make the {slot.name()} {made.join(" or ")}, not {given}"
@@ -156,7 +157,7 @@ fn compare_slot(paradigm: Paradigm, slot: Slot) -> Cell {
   Cell {
     slot,
     by_rules: paradigm.forms(slot),
-    by_old_module: given.map(form => nouns.normalize(form)),
+    by_old_module: given.map(form => spelling.for_matching(form)),
   }
 }
 

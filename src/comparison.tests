@@ -67,7 +67,7 @@ test "the old module's forms are spelled as the teacher would type them" {
   expect Compared.of("meri").cells[0].disputed() == ["märi"]
 }
 
-// The claims call `normalize` as the code does, so they wouldn't notice if it merged two forms.
+// The claims call `for_matching` as the code does, so they wouldn't notice if it merged two forms.
 test "every form of the real old module reaches its cell unchanged" {
   for word in OldModule.headwords() {
     for cell in Compared.of(word).cells {

@@ -4,6 +4,7 @@ import ./old_module { Entry, OldModule }
 import ./rewrite { Rewrite }
 import ./rewrite_model { rewritten }
 import ./slots { Case, Number }
+import ./spelling
 
 fn marked(form: Form) -> Text {
   if form.is_rare { "{form.text}†" } else { form.text }
@@ -144,7 +145,7 @@ test "every slot of every noun has forms, in plain letters and with no repeats" 
     for slot in Slot.all() {
       texts = paradigm.forms(slot).map(form => form.text)
       expect texts.size > 0 and Set.of(texts).size == texts.size
-      expect texts.all(text => text.chars.all(letter => "'{nouns.letters}".chars.has(letter)))
+      expect texts.all(text => text.chars.all(letter => "'{spelling.letters}".chars.has(letter)))
     }
   }
 }

@@ -4,6 +4,7 @@ import ./grammar { Form, Paradigm }
 import ./nouns { Noun }
 import ./rulings { Rulings, Verdict }
 import ./slots { Slot }
+import ./spelling
 
 // Every Answer comes from `settle`, and tables, exercises and the key get their forms from nothing
 // else. Only a table may show one with fewer forms, by `without_rare_forms`.
@@ -35,7 +36,7 @@ pub fn may_rule_on(word: Str, cell: Cell, form: Str, rulings: Rulings) -> Bool {
 pub fn may_overrule(cell: Cell, form: Str, verdict: Verdict) -> Bool {
   cell.rules_give(form)
     or cell.by_old_module.has(form)
-    or (verdict is :right and nouns.is_word(form))
+    or (verdict is :right and spelling.is_word(form))
 }
 
 // A form that only one side gives has no ruling.
@@ -131,7 +132,7 @@ fn offered(cell: Cell, ruled_on: [Text]) -> List<Form> {
 
 // Returns the answer as it's printed, such as "kauppojen / kauppain†".
 pub fn Answer.text(self, noun: Noun) -> Text {
-  @forms.map(form => noun.written(form.text) + if form.is_rare { "†" } else { "" }).join(" / ")
+  @forms.map(form => noun.for_display(form.text) + if form.is_rare { "†" } else { "" }).join(" / ")
 }
 
 // It has just the common forms of the whole answer, in order. With none, it's as it was.

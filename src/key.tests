@@ -94,7 +94,7 @@ test "every form that's printed is understood when it's typed back" {
     noun = Noun.find(word)
     for cell in Compared.of(word).cells {
       for form in offered(cell, []) {
-        expect nouns.normalize(Answer { forms: [form] }.text(noun)) == form.text
+        expect spelling.for_matching(Answer { forms: [form] }.text(noun)) == form.text
       }
     }
   }

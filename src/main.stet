@@ -6,12 +6,12 @@ import ./comparison { Cell, Compared }
 import ./exercises { Exercise, PerNoun }
 import ./grammar
 import ./key { Table }
-import ./nouns
 import ./old_module { OldModule }
 import ./reports
 import ./rulings { Ruling, Rulings }
 import ./sheets
 import ./slots { Case, Number, Slot }
+import ./spelling
 
 // The table comes from comparing its noun, under the rulings that were last read from the file.
 spec fn is_current(table: Table) -> Bool {
@@ -70,7 +70,7 @@ spec fn is_fair(exercise: Exercise, ruled: Rulings) -> Bool {
       and exercise.answer.is_fair(
         exercise.noun,
         exercise.slot,
-        given.map(form => nouns.normalize(form)),
+        given.map(form => spelling.for_matching(form)),
         ruled,
       )
   }
@@ -203,7 +203,7 @@ fn find_all(words: [Text], added: [AddedNoun]) -> Found {
 }
 
 fn find_typed(words: [Text], added: [AddedNoun]) -> Found {
-  find_all(words.map(word => nouns.normalize(word)), added)
+  find_all(words.map(word => spelling.for_matching(word)), added)
 }
 
 // Looks up the dictionary's nouns, and then the teacher's.
@@ -309,9 +309,9 @@ fn compare(ruled: Rulings) -> u8 {
 }
 
 fn find_one(typed: Str, added: [AddedNoun]) -> Compared {
-  claim if succeeds { result.paradigm.noun.word == nouns.normalize(typed) }
+  claim if succeeds { result.paradigm.noun.word == spelling.for_matching(typed) }
 
-  word = nouns.normalize(typed)
+  word = spelling.for_matching(typed)
   Compared.of(word, added) catch refusal {
     fail Stop { code: needs_attention, message: refusal.message(word) }
   }
@@ -338,8 +338,8 @@ fn explain(typed: Str, form: Str, ruled: Rulings) -> u8 {
 
 spec fn Verdicts.gives(self, ruling: Ruling) -> Bool {
   match ruling.verdict {
-    :right => @right.any(typed => nouns.normalize(typed) == ruling.form)
-    :wrong => @wrong.any(typed => nouns.normalize(typed) == ruling.form)
+    :right => @right.any(typed => spelling.for_matching(typed) == ruling.form)
+    :wrong => @wrong.any(typed => spelling.for_matching(typed) == ruling.form)
   }
 }
 
@@ -351,7 +351,7 @@ spec fn is_allowed(ruling: Ruling, cell: Cell, earlier: Rulings, overrule: Bool)
   by_rules != by_old_module
     or earlier.verdict(ruling.noun, cell.slot, ruling.form) is not none
     or (overrule and by_rules and by_old_module)
-    or (overrule and ruling.verdict == :right and nouns.is_word(ruling.form))
+    or (overrule and ruling.verdict == :right and spelling.is_word(ruling.form))
 }
 
 // Says why this ruling, which is one of those that were typed, can't be made.
@@ -392,7 +392,9 @@ fn rule(noun: Str, slot: Slot, verdicts: Verdicts, file: Path) -> u8 {
   claim before rulings.save(path, saved) {
     path == file and every ruling: Ruling {
       saved.has(ruling)
-        == (ruling.noun == nouns.normalize(noun) and ruling.slot == slot and verdicts.gives(ruling))
+        == (ruling.noun == spelling.for_matching(noun)
+          and ruling.slot == slot
+          and verdicts.gives(ruling))
     }
   }
 
@@ -414,13 +416,13 @@ fn rule(noun: Str, slot: Slot, verdicts: Verdicts, file: Path) -> u8 {
   added = verdicts.right.map(form => Ruling {
     noun: word,
     slot,
-    form: nouns.normalize(form),
+    form: spelling.for_matching(form),
     verdict: :right,
   })
     + verdicts.wrong.map(form => Ruling {
       noun: word,
       slot,
-      form: nouns.normalize(form),
+      form: spelling.for_matching(form),
       verdict: :wrong,
     })
 
@@ -475,7 +477,10 @@ fn cannot_add(own: AddedNoun, why: Str) -> Stop {
   given = [own.headword, own.genitive, own.partitive, own.partitive_plural, own.gradation]
   slashed = given.filter(text => text.has('/'))
   quote = if slashed.is_empty() { "" } else { " (you gave {slashed.join(" and ")})" }
-  Stop { code: needs_attention, message: "can't add {nouns.normalize(own.headword)}: {why}{quote}" }
+  Stop {
+    code: needs_attention,
+    message: "can't add {spelling.for_matching(own.headword)}: {why}{quote}",
+  }
 }
 
 fn remove(word: Str, file: Path) -> u8 {
@@ -487,7 +492,7 @@ fn remove(word: Str, file: Path) -> u8 {
     }
   }
 
-  print("Removed {removed.written(word)}.\n")
+  print("Removed {removed.for_display(word)}.\n")
   0
 }
 
@@ -498,7 +503,7 @@ fn run(options: Options) -> u8 {
   // A noun is saved only by `add`, and dropped only by a `remove` that names it.
   claim if options.command is not :add(_, _, _, _, _) { rulings.save_noun never called }
   claim before rulings.remove_noun(_, word) {
-    options.command is :remove(typed) and word == nouns.normalize(typed)
+    options.command is :remove(typed) and word == spelling.for_matching(typed)
   }
 
   // No answer is shown or saved without the rulings in the file that she named.
@@ -519,15 +524,15 @@ fn run(options: Options) -> u8 {
     :sheets(words, sheet) =>
       write_sheets(words, sheet, load_rulings(rulings_file, must_exist), rulings_file)
     :explain(noun, form) =>
-      explain(noun, nouns.normalize(form), load_rulings(rulings_file, must_exist))
+      explain(noun, spelling.for_matching(form), load_rulings(rulings_file, must_exist))
     :compare => compare(load_rulings(rulings_file, must_exist))
     :rule(noun, case, number, verdicts) => rule(noun, Slot { case, number }, verdicts, rulings_file)
     :add(headword, genitive, partitive, partitive_plural, details) => {
       own = AddedNoun {
-        headword: nouns.tidy(headword),
-        genitive: nouns.tidy(genitive),
-        partitive: nouns.tidy(partitive),
-        partitive_plural: nouns.tidy(partitive_plural),
+        headword: spelling.for_entry(headword),
+        genitive: spelling.for_entry(genitive),
+        partitive: spelling.for_entry(partitive),
+        partitive_plural: spelling.for_entry(partitive_plural),
         kotus_type: details.kotus_type,
         gradation: details.gradation,
         meaning: details.meaning,
@@ -537,7 +542,7 @@ fn run(options: Options) -> u8 {
     }
     :remove(noun) => {
       _ = load_rulings(rulings_file, must_exist)  // This stops at a missing or damaged file.
-      remove(nouns.normalize(noun), rulings_file)
+      remove(spelling.for_matching(noun), rulings_file)
     }
   }
 }

@@ -1,9 +1,7 @@
 // Looks a noun up in the old module's dictionary and the teacher's nouns, and validates its entry.
-import unicode
 import ./added_nouns { AddedNoun }
 import ./old_module { Entry, LentEntry, OldModule }
-
-pub const letters = "abcdefghijklmnopqrstuvwxyzåäö"
+import ./spelling
 
 // The inflection types that the rules cover, with the model words and numbers of the Institute for
 // the Languages of Finland (Kotus). `tail` is how many letters of the stem follow the consonants
@@ -84,24 +82,6 @@ pub fn Noun.refusal(self, why: Str) -> Refusal {
   if @added is none { :faulty(why) } else { :faulty_addition(why) }
 }
 
-// Some keyboards type ä as two characters, or curl an apostrophe, and a rare form that's copied
-// from a table comes with its mark.
-pub fn tidy(typed: Str) -> Text {
-  unicode.nfc(unicode.trim(typed.replace("†", ""))).replace("’", "'")
-}
-
-// Returns a word as the dictionary would spell it. All words are matched in this spelling.
-pub fn normalize(typed: Str) -> Text { tidy(unicode.lower(typed)) }
-
-pub fn is_letters(text: Str) -> Bool {
-  not text.is_empty() and text.chars.all(letter => letters.chars.has(letter))
-}
-
-// A word is Finnish letters, with an apostrophe or a hyphen only between two of them.
-pub fn is_word(text: Str) -> Bool {
-  text.replace("'", "-").split('-').all(part => is_letters(part))
-}
-
 // The noun has the entry's stem, type, gradation and meaning.
 pub spec fn Noun.is_from(self, entry: Entry) -> Bool {
   @stem == entry.stem
@@ -162,10 +142,10 @@ pub fn Noun.alternations(self) -> List<Alternation?> {
 }
 
 // Returns a form as a reader sees it. Until then a name's forms have small letters, like any other.
-pub fn Noun.written(self, form: Str) -> Text { @added?.written(form) else form }
+pub fn Noun.for_display(self, form: Str) -> Text { @added?.for_display(form) else form }
 
 // Returns the noun's word as a reader sees it.
-pub fn Noun.title(self) -> Text { @written(@word) }
+pub fn Noun.title(self) -> Text { @for_display(@word) }
 
 // Returns none for a noun that the old module has its own entry for.
 pub fn Noun.lent_entry(self) -> LentEntry? { @added?.lent_entry() }
@@ -177,7 +157,7 @@ fn validate(word: Str, entry: Entry) -> Noun {
 
   kind = NounType.all.first_where(each => each.kotus == entry.kotus_type)
     else fail Refusal.faulty("the rules don't cover type {entry.kotus_type}")
-  if not entry.stem.chars.all(letter => letters.chars.has(letter)) {
+  if not entry.stem.chars.all(letter => spelling.letters.chars.has(letter)) {
     fail Refusal.faulty("the stem {entry.stem} isn't all lower-case Finnish letters")
   }
 

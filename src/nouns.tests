@@ -42,26 +42,6 @@ test "each fault in an entry is named" {
     == "the stem has no pp for gradation B"
 }
 
-expect normalize(" Kauppa") == "kauppa"
-expect normalize("PO\u{308}YTA\u{308}") == "pöytä"
-expect normalize("rei’issä") == "rei'issä"
-
-expect is_word(each("vuonna", "a", "åäöz", "rei'issä", "linja-auton", "a-b'c"))
-expect not is_word(each("", "vuo2na", "vuonna.", "vuotena/vuonna", "ensi vuonna", "šakin", "a\nb"))
-
-test "an apostrophe or a hyphen has to have a letter on each side" {
-  var typed = List<Char>()
-  for _ in 0..each(1..=4) { typed.push(each('ä', '-', '\'', '2')) }
-  is_letter = typed.map(char => char == 'ä')
-  var expected = true
-  for at, char in typed {
-    is_between = is_letter.get(at - 1) == true and is_letter.get(at + 1) == true
-    if not is_letter[at] and not (char is '-' | '\'' and is_between) { expected = false }
-  }
-
-  expect is_word(typed.map(char => "{char}").join("")) == expected
-}
-
 // The claims tie a noun to its entry by these, and the rules know a type by its model word.
 test "no two types share a number or a model, and no two gradations share a letter" {
   expect Set.of(NounType.all.map(kind => kind.kotus)).size == NounType.all.size

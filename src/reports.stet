@@ -69,7 +69,7 @@ fn listed_forms(word: Str, cell: Cell, rulings: Rulings) -> List<Text> {
 fn comparison_rows(noun: Noun, cell: Cell, rulings: Rulings) -> List<List<Text>> {
   listed_forms(noun.word, cell, rulings).map(form => [
     "{noun.title()} {cell.slot.name()}",
-    noun.written(form),
+    noun.for_display(form),
     sides(cell.rules_give(form), cell.by_old_module.has(form)),
     match rulings.verdict(noun.word, cell.slot, form) {
       some(verdict) => "ruled {verdict.name}"
@@ -102,7 +102,7 @@ pub fn comparison_report(all: [Compared], rulings: Rulings) -> Text {
 
 // Says where one slot stands after a ruling.
 pub fn ruling_result(noun: Noun, cell: Cell, rulings: Rulings) -> Text {
-  unruled = key.unruled(noun.word, cell, rulings).map(form => noun.written(form))
+  unruled = key.unruled(noun.word, cell, rulings).map(form => noun.for_display(form))
   status = match key.settle(noun.word, cell, rulings) {
     :settled(answer) => "the key has {answer.text(noun)}"
     :awaits_ruling => "still awaits a ruling on {unruled.join(", ")}"
@@ -121,7 +121,7 @@ pub fn explanation(noun: Noun, cell: Cell, form: Str, steps: Derivation, rulings
     rows.push(["  {change.result}", change.stage, change.reason])
   }
 
-  var text = "{noun.title()} → {noun.written(form)} ({cell.slot.name()})\n"
+  var text = "{noun.title()} → {noun.for_display(form)} ({cell.slot.name()})\n"
   text.add(unicode.format_table(rows, []))
   if rulings.verdict(noun.word, cell.slot, form) == :wrong {
     text.add("You ruled this form wrong, so it isn't in the key.\n")

@@ -2,8 +2,8 @@
 import io
 import json { Json }
 import ./added_nouns { AddedNoun }
-import ./nouns { normalize }
 import ./slots { Slot }
+import ./spelling
 
 pub type Verdict = right | wrong
 
@@ -80,8 +80,12 @@ fn encode(all: Rulings) -> List<u8> { "{json.pretty(json.encode(all))}\n".into_b
 fn Rulings.as_typed(take self) -> Rulings {
   claim result.follows(old self) and result.nouns == old @nouns
 
-  rulings =
-    @rulings.map(each => Ruling { ..each, noun: normalize(each.noun), form: normalize(each.form) })
+  rulings = @rulings.map(each => Ruling {
+    ..each,
+    noun: spelling.for_matching(each.noun),
+    form: spelling.for_matching(each.form),
+  })
+
   Rulings { ..self, rulings }
 }
 
@@ -90,7 +94,9 @@ spec fn Rulings.follows(self, saved: Rulings) -> Bool {
   every noun: Text, slot: Slot, form: Text {
     @verdict(noun, slot, form)
       == saved.rulings.last_where(
-        each => normalize(each.noun) == noun and each.slot == slot and normalize(each.form) == form
+        each => spelling.for_matching(each.noun) == noun
+          and each.slot == slot
+          and spelling.for_matching(each.form) == form
       )?.verdict
   }
 }

@@ -29,11 +29,6 @@ test "what's saved is read back" (first: List<Ruling>, second: List<Ruling>) {
   expect load("rulings.json") == Rulings { rulings: first + second }.as_typed()
 }
 
-// Otherwise a ruling that the program saved would name another form when it's loaded.
-test "a typed word is the same when it's typed again" (typed: Text) {
-  expect normalize(normalize(typed)) == normalize(typed)
-}
-
 // The built program wrote this.
 const sample = `
   {
