@@ -1,7 +1,7 @@
 // The nouns that the teacher adds, and how a headword gives its stem.
 import json { Json }
 import unicode
-import ./nouns { Gradation, NounType }
+import ./noun_types { Gradation, NounType }
 import ./old_module { Entry, LentEntry }
 import ./spelling
 
@@ -112,13 +112,15 @@ pub fn AddedNoun.fault(self) -> Text? {
     return "the headword has to be of a to z, å, ä and ö, with + or - only between two letters"
   }
 
-  may_have_two = @kotus_type is 1 | 5 | 7 | 9 | 10 and not @gradation.is_empty()
+  may_have_two = @kind()?.grading is some(:optional) and not @gradation.is_empty()
   if @two_genitives() is not none and not may_have_two {
-    return "two genitives need type 1, 5, 7, 9 or 10, and a gradation letter"
+    return "two genitives need type {noun_types.with_optional_gradation()}, and a gradation letter"
   }
 
   if @meaning.has_controls() { "the meaning has a control character" } else { none }
 }
+
+fn AddedNoun.kind(self) -> NounType? { NounType.from_kotus(@kotus_type) }
 
 // Returns the entry that the old module would have for the last part, which is still to be checked.
 pub fn AddedNoun.entry(self) -> Entry {
@@ -129,13 +131,11 @@ pub fn AddedNoun.entry(self) -> Entry {
     result.gradation == @gradation.upper_ascii()
   }
 
-  // Dictionaries give type 27 no letter, since all its nouns have gradation F.
-  implies_f = @kotus_type == NounType.kasi.kotus and @gradation.is_empty()
-  letter: Text = if implies_f { Gradation.t_d.letter } else { @gradation.upper_ascii() }
-  var stem = @last_part()
-  if NounType.all.first_where(each => each.kotus == @kotus_type) is some(kind) {
+  var letter = @gradation.upper_ascii(), stem = @last_part()
+  if @kind() is some(kind) {
+    if letter.is_empty() and kind.grading is some(:implied(implied)) { letter = implied.letter }
     stem = vowel_stem(stem, kind)
-    if Gradation.all.first_where(each => each.letter == letter) is some(gradation) {
+    if Gradation.from_letter(letter) is some(gradation) {
       stem = strong_stem(stem, kind, gradation, spelling.for_matching_without_plus(@genitive))
     }
   }
@@ -170,9 +170,9 @@ fn vowel_stem(word: Str, kind: NounType) -> Text {
   }
 }
 
-// In three types the headword has the weak grade, as in tehdas and tehtaan.
+// Undoes the weak grade that the headword has in some types.
 fn strong_stem(stem: Str, kind: NounType, gradation: Gradation, genitive: Str) -> Text {
-  if kind is not :kytkin | :vieras | :hame { return stem }
+  if kind.grading is not some(:inverse) { return stem }
 
   // A lost k leaves no trace, so only the genitive tells luin (lukimen) from jaoin (jakoimen).
   guide = if gradation is :k_lost { genitive.trim_suffix("n") } else { stem }

@@ -1,4 +1,5 @@
 import ./fakes { BrokenModule, added_noun }
+import ./noun_types { Gradation, NounType }
 import ./old_module { Entry }
 import ./slots { Case, Number }
 
@@ -254,7 +255,7 @@ fn cells_of(own: AddedNoun) -> List<Cell> { Compared.of(own.word(), [own]).cells
 test "two genitives give every form that either gives alone, and no other" {
   set_time_limit(120s)
   (kotus_type, vowel) = each((1, "o"), (5, "i"), (7, "i"), (9, "a"), (10, "a"))
-  gradation = each(nouns.Gradation.all)
+  gradation = each(Gradation.all)
 
   // A lost k has rules of its own after ai, poi and ruo, and may leave an apostrophe.
   start = if gradation is :k_lost { each("vih", "ai", "poi", "pika+ruo", "vaa") } else { "iso-la" }
@@ -278,7 +279,7 @@ test "two genitives give every form that either gives alone, and no other" {
 
 test "a noun is added whatever vowel its stem has, with any gradation" {
   set_time_limit(120s)
-  gradation = nouns.Gradation.all.get(each(0..=nouns.Gradation.all.size))
+  gradation = Gradation.all.get(each(0..=Gradation.all.size))
   (weak, strong) = ("ke{gradation?.weak else "n"}", "ke{gradation?.strong else "n"}")
   for vowel in "aeiouyäö".chars {
     a = if vowel is 'a' | 'o' | 'u' { "a" } else { "ä" }
@@ -306,7 +307,7 @@ fn fronted(text: Str) -> Text { text.replace("a", "ä").replace("o", "ö").repla
 
 // Type 9 is left out, since Finnish has such nouns only with a.
 test "a noun is added whatever vowel harmony it has, and its forms follow that" {
-  kind = each(nouns.NounType.all)
+  kind = each(NounType.all)
   word = kind.model
   if kind is :kala or fronted(word) == word { return }
   back = fitting_entry("iso+{word}", kind.kotus, "")

@@ -1,6 +1,7 @@
 // Builds the transducers for finnish.rules, and inflects nouns with them.
 import ./notation
-import ./nouns { Alternation, Gradation, Noun, NounType }
+import ./noun_types { Gradation, NounType }
+import ./nouns { Alternation, Noun }
 import ./slots { Slot }
 import ./transducer { Symbol, Transducer }
 

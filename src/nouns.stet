@@ -1,58 +1,8 @@
 // Looks a noun up in the old module's dictionary and the teacher's nouns, and validates its entry.
 import ./added_nouns { AddedNoun }
+import ./noun_types { Gradation, NounType }
 import ./old_module { Entry, LentEntry, OldModule }
 import ./spelling
-
-// The inflection types that the rules cover, with the model words and numbers of the Institute for
-// the Languages of Finland (Kotus). `tail` is how many letters of the stem follow the consonants
-// that alternate, for a type that can have gradation.
-pub table NounType | kotus: Int | model: Str | stem_ends: Str                  | tail: Size? {
-  valo             | 1          | "valo"     | "o u y ö"                       | 1
-  palvelu          | 2          | "palvelu"  | "o u y ö"                       | none
-  valtio           | 3          | "valtio"   | "ao eo io uo yo eö iö ie oe"    | none
-  risti            | 5          | "risti"    | "i"                             | 1
-  paperi           | 6          | "paperi"   | "i"                             | none
-  ovi              | 7          | "ovi"      | "e"                             | 1
-  kala             | 9          | "kala"     | "a"                             | 1
-  koira            | 10         | "koira"    | "a ä"                           | 1
-  omena            | 11         | "omena"    | "a ä"                           | none
-  kulkija          | 12         | "kulkija"  | "a ä"                           | none
-  maa              | 18         | "maa"      | "aa ee ii uu yy ää ai ei oi äi" | none
-  suo              | 19         | "suo"      | "ie uo yö"                      | none
-  uni              | 24         | "uni"      | "e"                             | none
-  pieni            | 26         | "pieni"    | "e"                             | none
-  kasi             | 27         | "käsi"     | "te"                            | 1
-  kytkin           | 33         | "kytkin"   | "me"                            | 3
-  nainen           | 38         | "nainen"   | "se"                            | none
-  vastaus          | 39         | "vastaus"  | "kse"                           | none
-  vieras           | 41         | "vieras"   | "aa ee ii oo uu yy ää öö"       | 2
-  hame             | 48         | "hame"     | "aa ee ii oo uu yy ää öö"       | 2
-}
-
-// The tail is one letter longer where it has a diphthong, as kerroin's stem kertoime does.
-pub fn NounType.tail_of(self, stem: Str) -> Size? {
-  tail = try @tail
-  has_diphthong = self is :kytkin and "aeouyäö".chars.any(vowel => stem.ends_with("{vowel}ime"))
-  if has_diphthong { tail + 1 } else { tail }
-}
-
-// Kotus's kinds of consonant gradation. Only the rules weaken a stem. `weak` is here for finding
-// the stem of a headword that has the weak grade.
-pub table Gradation | letter: Str | strong: Str | weak: Str {
-  kk_k              | "A"         | "kk"        | "k"
-  pp_p              | "B"         | "pp"        | "p"
-  tt_t              | "C"         | "tt"        | "t"
-  k_lost            | "D"         | "k"         | ""
-  p_v               | "E"         | "p"         | "v"
-  t_d               | "F"         | "t"         | "d"
-  nk_ng             | "G"         | "nk"        | "ng"
-  mp_mm             | "H"         | "mp"        | "mm"
-  lt_ll             | "I"         | "lt"        | "ll"
-  nt_nn             | "J"         | "nt"        | "nn"
-  rt_rr             | "K"         | "rt"        | "rr"
-  k_j               | "L"         | "k"         | "j"
-  k_v               | "M"         | "k"         | "v"
-}
 
 // A stem's gradation, and how many of its letters come before the consonants that alternate.
 pub data Alternation { gradation: Gradation, at: Size }
@@ -155,7 +105,7 @@ fn validate(word: Str, entry: Entry) -> Noun {
     result.word == word and result.is_from(entry) and result.added is none
   }
 
-  kind = NounType.all.first_where(each => each.kotus == entry.kotus_type)
+  kind = NounType.from_kotus(entry.kotus_type)
     else fail Refusal.faulty("the rules don't cover type {entry.kotus_type}")
   if not entry.stem.chars.all(letter => spelling.letters.chars.has(letter)) {
     fail Refusal.faulty("the stem {entry.stem} isn't all lower-case Finnish letters")
@@ -182,7 +132,7 @@ fn find_alternation(entry: Entry, kind: NounType) -> Alternation? {
   }
 
   if entry.gradation.is_empty() { return none }
-  gradation = Gradation.all.first_where(each => each.letter == entry.gradation)
+  gradation = Gradation.from_letter(entry.gradation)
     else fail Refusal.faulty("there's no gradation {entry.gradation}")
   tail = kind.tail_of(entry.stem)
     else fail Refusal.faulty("the rules don't cover gradation in type {kind.kotus}")

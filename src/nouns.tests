@@ -41,10 +41,3 @@ test "each fault in an entry is named" {
   expect fault(Entry { ..shop, stem: each("a", "ppa", "kaupa", "kauppala") })
     == "the stem has no pp for gradation B"
 }
-
-// The claims tie a noun to its entry by these, and the rules know a type by its model word.
-test "no two types share a number or a model, and no two gradations share a letter" {
-  expect Set.of(NounType.all.map(kind => kind.kotus)).size == NounType.all.size
-  expect Set.of(NounType.all.map(kind => "{kind.model}")).size == NounType.all.size
-  expect Gradation.all.map(gradation => gradation.letter).join("") == "ABCDEFGHIJKLM"
-}

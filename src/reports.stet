@@ -3,7 +3,8 @@ import unicode
 import ./comparison { Cell, Compared }
 import ./grammar { Derivation }
 import ./key { Outcome, Table }
-import ./nouns { Alternation, Noun, NounType }
+import ./noun_types { NounType }
+import ./nouns { Alternation, Noun }
 import ./rulings { Rulings }
 import ./slots { Case, Slot }
 
