@@ -21,6 +21,14 @@ pub AddedNoun is Json { kotus_type as "type" }
 // Returns the word that the noun is known by.
 pub fn AddedNoun.word(self) -> Text { spelling.for_matching_without_plus(@headword) }
 
+// Returns what's between the slashes of her genitive, spelled as she gave it. Where the gradation
+// is optional she gives two, in either order, as in vihon/vihkon.
+pub fn AddedNoun.genitives(self) -> List<Str> {
+  claim result.size >= 1
+
+  @genitive.split('/').list()
+}
+
 // A plus or a space before the first letter isn't part of the word.
 fn begins_with_capital(typed: Str) -> Bool {
   typed.chars.first_where(char => unicode.is_letter(char)) is some(first)
@@ -29,7 +37,7 @@ fn begins_with_capital(typed: Str) -> Bool {
 
 fn AddedNoun.is_name(self) -> Bool {
   [@headword, @partitive, @partitive_plural].all(form => begins_with_capital(form))
-    and @genitive.split('/').all(form => begins_with_capital(form))
+    and @genitives().all(form => begins_with_capital(form))
 }
 
 // Gives a form the capitals of a name: at its start, and after each hyphen where the headword has
@@ -99,13 +107,6 @@ fn AddedNoun.last_part(self) -> Text { @parts().last() else panic("any text has 
 // Returns what comes before the last part in every form, such as rauta or linja-.
 pub fn AddedNoun.prefix(self) -> Text { @word().trim_suffix(@last_part()) }
 
-// Where the gradation is optional she gives two genitives, in either order, as in vihon/vihkon.
-pub fn AddedNoun.two_genitives(self) -> (Text, Text)? {
-  (first, second) = @genitive.cut('/')
-  rest = try second
-  (spelling.for_matching_without_plus(first), spelling.for_matching_without_plus(rest))
-}
-
 // Says what's wrong with what she gave, beyond what every entry is checked for.
 pub fn AddedNoun.fault(self) -> Text? {
   if not @parts().all(part => spelling.is_letters(part)) {
@@ -113,7 +114,7 @@ pub fn AddedNoun.fault(self) -> Text? {
   }
 
   may_have_two = @kind()?.grading is some(:optional) and not @gradation.is_empty()
-  if @two_genitives() is not none and not may_have_two {
+  if @genitives().size > 1 and not may_have_two {
     return "two genitives need type {noun_types.with_optional_gradation()}, and a gradation letter"
   }
 
@@ -136,7 +137,8 @@ pub fn AddedNoun.entry(self) -> Entry {
     if letter.is_empty() and kind.grading is some(:implied(implied)) { letter = implied.letter }
     stem = vowel_stem(stem, kind)
     if Gradation.from_letter(letter) is some(gradation) {
-      stem = strong_stem(stem, kind, gradation, spelling.for_matching_without_plus(@genitive))
+      genitive = spelling.for_matching_without_plus(@genitives()[0])
+      stem = strong_stem(stem, kind, gradation, genitive)
     }
   }
 
@@ -148,7 +150,7 @@ pub fn AddedNoun.entry(self) -> Entry {
 pub fn AddedNoun.lent_entry(self) -> LentEntry {
   prefix = @prefix()
   entry = @entry()
-  stems = @genitive.split('/')
+  stems = @genitives()
     .map(form => "{spelling.for_matching_without_plus(form).trim_prefix(prefix).trim_suffix("n")}")
   weak_stems = stems.sorted_by(stem => stem == entry.stem)
   LentEntry { prefix, entry, weak_stems }

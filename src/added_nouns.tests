@@ -44,6 +44,12 @@ test "the genitive says where a lost k was" {
   expect added_noun("jaoin jakoimen jaointa jakoimia 33 D").entry().stem == "jakoime"
 }
 
+test "the genitives are whatever is between the slashes" {
+  for (genitive, expected) in [("", ""), ("A", "A"), ("a / b", "a | b"), ("a/b/", "a|b|")] {
+    expect AddedNoun { ..as_added("talo"), genitive }.genitives().join("|") == expected
+  }
+}
+
 const name = added_noun("Etelä-Suomi Etelä-Suomen Etelä-Suomea Etelä-Suomia 7")
 
 // A form that the teacher supplies, or edits into her file, needn't look like the headword.

@@ -44,7 +44,10 @@ spec fn fits(paradigm: Paradigm, own: AddedNoun) -> Bool {
 // Of two genitives, one is made with the gradation and the other without it.
 spec fn fits_genitive(paradigm: Paradigm, own: AddedNoun) -> Bool {
   slot = Slot { case: :genitive, number: :singular }
-  (first, second) = own.two_genitives() else return makes(paradigm, slot, own.genitive)
+  if own.genitives() is [only] { return makes(paradigm, slot, only) }
+  [one, other] = own.genitives() else return false
+  first = spelling.for_matching_without_plus(one)
+  second = spelling.for_matching_without_plus(other)
   any graded in paradigm.forms_with(paradigm.noun.alternation, slot) {
     any plain in paradigm.forms_with(none, slot) {
       (graded.text, plain.text) == (first, second) or (graded.text, plain.text) == (second, first)
@@ -118,11 +121,18 @@ fn genitive_misfit(paradigm: Paradigm, own: AddedNoun) -> Text? {
   claim (result is none) == fits_genitive(paradigm, own)
 
   slot = Slot { case: :genitive, number: :singular }
-  (first, second) = own.two_genitives() else return misfit(paradigm, slot, own.genitive)
+  genitives = own.genitives()
+  if genitives is [only] { return misfit(paradigm, slot, only) }
+
   graded = paradigm.forms_with(paradigm.noun.alternation, slot).map(form => form.text)
   plain = paradigm.forms_with(none, slot).map(form => form.text)
-  if graded.has(first) and plain.has(second) { return none }
-  if graded.has(second) and plain.has(first) { return none }
+  if genitives is [one, other] {
+    first = spelling.for_matching_without_plus(one)
+    second = spelling.for_matching_without_plus(other)
+    if graded.has(first) and plain.has(second) { return none }
+    if graded.has(second) and plain.has(first) { return none }
+  }
+
   both = "{graded.join(" or ")} with the gradation and {plain.join(" or ")} without it"
   "the rules make the {slot.name()} {both}"
 }

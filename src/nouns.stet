@@ -88,7 +88,8 @@ pub fn Noun.prefix(self) -> Text { @added?.prefix() else "" }
 // Returns each way in which the noun is inflected: with its gradation, and then without it if the
 // teacher gave a genitive for that too.
 pub fn Noun.alternations(self) -> List<Alternation?> {
-  if @added?.two_genitives() is none { [@alternation] } else { [@alternation, none] }
+  is_optional = @added is some(own) and own.genitives().size > 1
+  if is_optional { [@alternation, none] } else { [@alternation] }
 }
 
 // Returns a form as a reader sees it. Until then a name's forms have small letters, like any other.
