@@ -1,4 +1,5 @@
 // Looks a noun up in the old module's dictionary and the teacher's nouns, and validates its entry.
+import ./added_list
 import ./added_nouns { AddedNoun }
 import ./noun_types { Gradation, NounType }
 import ./old_module { Entry, LentEntry, OldModule }
@@ -57,7 +58,7 @@ pub spec fn Noun.was_looked_up(self) -> Bool {
 // If it's one of the teacher's nouns, it's from the entry that these have for its word.
 pub spec fn Noun.agrees_with(self, added: [AddedNoun]) -> Bool {
   if @added is some(own) {
-    own == added_nouns.entry_for(added, @word) and @is_from(own.entry())
+    own == added_list.entry_for(added, @word) and @is_from(own.entry())
   }
 }
 
@@ -76,7 +77,7 @@ pub fn Noun.find(word: Str, added: [AddedNoun] = []) -> Noun {
   found = OldModule.lookup(word) catch e { fail Refusal.faulty(e.message) }
   if found is some(entry) { return validate(word, entry) }
 
-  own = added_nouns.entry_for(added, word) else fail Refusal.unknown
+  own = added_list.entry_for(added, word) else fail Refusal.unknown
   if own.fault() is some(why) { fail Refusal.faulty_addition(why) }
   noun = validate(word, own.entry()) catch :faulty(why) { fail Refusal.faulty_addition(why) }
   Noun { ..noun, added: own }

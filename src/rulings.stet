@@ -1,6 +1,7 @@
 // The teacher's rulings on forms, and the file that keeps them with the nouns that she added.
 import io
 import json { Json }
+import ./added_list
 import ./added_nouns { AddedNoun }
 import ./slots { Slot }
 import ./spelling
@@ -158,7 +159,7 @@ pub fn save_noun(file: Path, own: AddedNoun) -> Bool {
 
   var did_replace = false
   io.update(file, contents => {
-    did_replace = added_nouns.entry_for(decode(contents).nouns, own.word()) is not none
+    did_replace = added_list.entry_for(decode(contents).nouns, own.word()) is not none
     with_noun(contents, own)
   })
 
@@ -171,12 +172,12 @@ fn with_noun(contents: [u8]?, own: AddedNoun) -> List<u8> {
     any saved: Rulings {
       json.means_as_saved(result, saved)
         and saved.rulings == decode(contents).rulings
-        and saved.nouns == added_nouns.with_entry(decode(contents).nouns, own)
+        and saved.nouns == added_list.with_entry(decode(contents).nouns, own)
     }
   }
 
   all = decode(contents)
-  encode(Rulings { ..all, nouns: added_nouns.with_entry(all.nouns, own) })
+  encode(Rulings { ..all, nouns: added_list.with_entry(all.nouns, own) })
 }
 
 pub data NotAdded {}
@@ -188,7 +189,7 @@ pub fn remove_noun(file: Path, word: Str) -> AddedNoun {
 
   var removed: AddedNoun? = none
   io.update(file, contents => {
-    removed = added_nouns.entry_for(decode(contents).nouns, word)
+    removed = added_list.entry_for(decode(contents).nouns, word)
     without_noun(contents, word)
   })
 
@@ -201,11 +202,11 @@ fn without_noun(contents: [u8]?, word: Str) -> List<u8> {
     any saved: Rulings {
       json.means_as_saved(result, saved)
         and saved.rulings == decode(contents).rulings
-        and saved.nouns == added_nouns.without_entry(decode(contents).nouns, word)
+        and saved.nouns == added_list.without_entry(decode(contents).nouns, word)
     }
   }
 
   all = decode(contents)
-  if added_nouns.entry_for(all.nouns, word) is none { fail NotAdded {} }
-  encode(Rulings { ..all, nouns: added_nouns.without_entry(all.nouns, word) })
+  if added_list.entry_for(all.nouns, word) is none { fail NotAdded {} }
+  encode(Rulings { ..all, nouns: added_list.without_entry(all.nouns, word) })
 }
