@@ -40,7 +40,8 @@ pub fn AddedNoun.for_display(self, form: Str) -> Text {
   if @is_name() { capitals.copied_from(@headword, form) } else { form }
 }
 
-fn AddedNoun.parts(self) -> List<Text> {
+// Returns what's between the headword's pluses and hyphens.
+pub fn AddedNoun.parts(self) -> List<Text> {
   spelling.for_matching(@headword).replace("+", "-").split('-').map(part => "{part}")
 }
 
@@ -50,21 +51,7 @@ fn AddedNoun.last_part(self) -> Text { @parts().last() else panic("any text has 
 // Returns what comes before the last part in every form, such as rauta or linja-.
 pub fn AddedNoun.prefix(self) -> Text { @word().trim_suffix(@last_part()) }
 
-// Says what's wrong with what she gave, beyond what every entry is checked for.
-pub fn AddedNoun.fault(self) -> Text? {
-  if not @parts().all(part => spelling.is_letters(part)) {
-    return "the headword has to be of a to z, å, ä and ö, with + or - only between two letters"
-  }
-
-  may_have_two = @kind()?.grading is some(:optional) and not @gradation.is_empty()
-  if @genitives().size > 1 and not may_have_two {
-    return "two genitives need type {noun_types.with_optional_gradation()}, and a gradation letter"
-  }
-
-  if @meaning.has_controls() { "the meaning has a control character" } else { none }
-}
-
-fn AddedNoun.kind(self) -> NounType? { NounType.from_kotus(@kotus_type) }
+pub fn AddedNoun.kind(self) -> NounType? { NounType.from_kotus(@kotus_type) }
 
 // Returns the entry that the old module would have for the last part, which is still to be checked.
 pub fn AddedNoun.entry(self) -> Entry {

@@ -1,7 +1,8 @@
 // Sets the rules' forms beside the old module's.
 import ./added_nouns { AddedNoun }
+import ./entry_checks { Refusal }
 import ./grammar { Form, Paradigm }
-import ./nouns { Noun }
+import ./nouns { Fault, Noun }
 import ./old_module { OldModule }
 import ./slots { Slot }
 import ./spelling
@@ -32,32 +33,7 @@ pub type Compared { pub readonly paradigm: Paradigm, pub readonly cells: List<Ce
   claim every cell in @cells { cell.by_rules == @paradigm.forms(cell.slot) }
 
   // An added noun is never used unless the rules make all that the teacher gave.
-  claim if @paradigm.noun.added is some(own) { fits(@paradigm, own) }
-
-spec fn fits(paradigm: Paradigm, own: AddedNoun) -> Bool {
-  makes(paradigm, Slot { case: :nominative, number: :singular }, own.headword)
-    and fits_genitive(paradigm, own)
-    and makes(paradigm, Slot { case: :partitive, number: :singular }, own.partitive)
-    and makes(paradigm, Slot { case: :partitive, number: :plural }, own.partitive_plural)
-}
-
-// Of two genitives, one is made with the gradation and the other without it.
-spec fn fits_genitive(paradigm: Paradigm, own: AddedNoun) -> Bool {
-  slot = Slot { case: :genitive, number: :singular }
-  if own.genitives() is [only] { return makes(paradigm, slot, only) }
-  [one, other] = own.genitives() else return false
-  first = spelling.for_matching_without_plus(one)
-  second = spelling.for_matching_without_plus(other)
-  any graded in paradigm.forms_with(paradigm.noun.alternation, slot) {
-    any plain in paradigm.forms_with(none, slot) {
-      (graded.text, plain.text) == (first, second) or (graded.text, plain.text) == (second, first)
-    }
-  }
-}
-
-spec fn makes(paradigm: Paradigm, slot: Slot, typed: Str) -> Bool {
-  paradigm.forms(slot).any(form => form.text == spelling.for_matching_without_plus(typed))
-}
+  claim if @paradigm.noun.added is some(own) { entry_checks.fits(@paradigm, own) }
 
 // The old module was asked for this slot of the noun, and its side of the cell is its whole answer.
 pub spec fn Cell.has_old_forms_of(self, noun: Noun) -> Bool {
@@ -70,7 +46,7 @@ pub spec fn Cell.has_old_forms_of(self, noun: Noun) -> Bool {
   }
 }
 
-pub fn Compared.of(word: Str, added: [AddedNoun] = []) -> Compared {
+pub fn Compared.of(word: Str, added: [AddedNoun]) -> Compared {
   claim if succeeds {
     result.paradigm.noun.word == word
       and result.paradigm.noun.was_looked_up()
@@ -82,59 +58,9 @@ pub fn Compared.of(word: Str, added: [AddedNoun] = []) -> Compared {
     every cell in result.cells { cell.has_old_forms_of(result.paradigm.noun) }
   }
 
-  paradigm = Paradigm.of(Noun.find(word, added))
-  if paradigm.noun.added is some(own) and first_misfit(paradigm, own) is some(why) {
-    fail paradigm.noun.refusal(why)
-  }
-
-  // Both sides would inflect a wrong stem or type in the same wrong way. This catches one that
-  // changes the basic form, but not a type that differs only elsewhere, such as 10 in place of 9.
-  basic_forms = paradigm.forms(Slot { case: :nominative, number: :singular }).map(form => form.text)
-  if basic_forms != [word] {
-    fail paradigm.noun.refusal("its stem and type make the basic form {basic_forms.join(" or ")}")
-  }
-
-  cells = compare_slots(paradigm, Slot.all())
+  paradigm = entry_checks.look_up(word, added)
+  cells = compare_slots(paradigm, Slot.all()) catch fault { fail Refusal.of(paradigm.noun, fault) }
   Compared { paradigm, cells }
-}
-
-// Names the first of the teacher's forms that the rules don't make, and what they make instead.
-fn first_misfit(paradigm: Paradigm, own: AddedNoun) -> Text? {
-  claim (result is none) == fits(paradigm, own)
-
-  misfit(paradigm, Slot { case: :nominative, number: :singular }, own.headword)
-    else genitive_misfit(paradigm, own)
-    else misfit(paradigm, Slot { case: :partitive, number: :singular }, own.partitive)
-    else misfit(paradigm, Slot { case: :partitive, number: :plural }, own.partitive_plural)
-}
-
-fn misfit(paradigm: Paradigm, slot: Slot, typed: Str) -> Text? {
-  claim (result is none) == makes(paradigm, slot, typed)
-
-  given = spelling.for_matching_without_plus(typed)
-  made = paradigm.forms(slot).map(form => form.text)
-  if made.has(given) { return none }
-  "the rules make the {slot.name()} {made.join(" or ")}, not {given}"
-}
-
-fn genitive_misfit(paradigm: Paradigm, own: AddedNoun) -> Text? {
-  claim (result is none) == fits_genitive(paradigm, own)
-
-  slot = Slot { case: :genitive, number: :singular }
-  genitives = own.genitives()
-  if genitives is [only] { return misfit(paradigm, slot, only) }
-
-  graded = paradigm.forms_with(paradigm.noun.alternation, slot).map(form => form.text)
-  plain = paradigm.forms_with(none, slot).map(form => form.text)
-  if genitives is [one, other] {
-    first = spelling.for_matching_without_plus(one)
-    second = spelling.for_matching_without_plus(other)
-    if graded.has(first) and plain.has(second) { return none }
-    if graded.has(second) and plain.has(first) { return none }
-  }
-
-  both = "{graded.join(" or ")} with the gradation and {plain.join(" or ")} without it"
-  "the rules make the {slot.name()} {both}"
 }
 
 fn compare_slots(paradigm: Paradigm, slots: [Slot]) -> List<Cell> {
@@ -160,7 +86,7 @@ fn compare_slot(paradigm: Paradigm, slot: Slot) -> Cell {
   noun = paradigm.noun
   is_plural = slot.number is :plural
   given = OldModule.inflect(noun.word, slot.case.name, is_plural, noun.lent_entry()) catch e {
-    fail noun.refusal("it can't be inflected in the {slot.name()}: {e.message}")
+    fail Fault { why: "it can't be inflected in the {slot.name()}: {e.message}" }
   }
 
   // The forms are spelled as a typed one would be, or the teacher could never rule on them.

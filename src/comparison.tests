@@ -6,7 +6,7 @@ import ./slots { Case, Number }
 test "the two sides differ only where the old module takes a known shortcut" {
   var disputes = List<Text>()
   for word in OldModule.headwords() {
-    for cell in Compared.of(word).cells {
+    for cell in Compared.of(word, []).cells {
       disputed = cell.disputed()
       if disputed.size > 0 {
         disputes.push("{word} {cell.slot.name()}: {disputed.join(" ")}")
@@ -29,7 +29,7 @@ test "the two sides differ only where the old module takes a known shortcut" {
 }
 
 test "the old module is asked for each of the 22 slots" {
-  _ = Compared.of("kauppa")
+  _ = Compared.of("kauppa", [])
   asked =
     OldModule.inflect.calls.map(call => "{call.args.word} {call.args.case} {call.args.is_plural}")
   expect Set.of(asked).size == 22 and asked.all(each => each.starts_with("kauppa "))
@@ -40,7 +40,7 @@ test "the order of the forms is no disagreement" {
   OldModule.inflect.answer_next(["maat"])
   OldModule.inflect.answer_next(["maan"])
   OldModule.inflect.answer_next(["maitten", "maiden"])
-  expect Compared.of("maa").cells.all(cell => cell.disputed().is_empty())
+  expect Compared.of("maa", []).cells.all(cell => cell.disputed().is_empty())
 }
 
 test "an entry whose stem doesn't make its headword is refused" {
@@ -51,27 +51,27 @@ test "an entry whose stem doesn't make its headword is refused" {
     english: "shop",
   })
 
-  expect Compared.of("kauppa") fails :faulty("its stem and type make the basic form kala")
+  expect Compared.of("kauppa", []) fails :faulty("its stem and type make the basic form kala")
 }
 
 test "a noun that the old module can't inflect is refused"
     with OldModule = BrokenModule {
       entry: Entry { kotus_type: 9, gradation: "B", stem: "kauppa", english: "shop" },
     } {
-  expect Compared.of("kauppa") fails :faulty(
+  expect Compared.of("kauppa", []) fails :faulty(
     "it can't be inflected in the nominative singular: no such case"
   )
 }
 
 test "the old module's forms are spelled as the teacher would type them" {
   OldModule.inflect.answer_next(["meri", "Ma\u{308}ri"])
-  expect Compared.of("meri").cells[0].disputed() == ["märi"]
+  expect Compared.of("meri", []).cells[0].disputed() == ["märi"]
 }
 
 // The claims call `for_matching` as the code does, so they wouldn't notice if it merged two forms.
 test "every form of the real old module reaches its cell unchanged" {
   for word in OldModule.headwords() {
-    for cell in Compared.of(word).cells {
+    for cell in Compared.of(word, []).cells {
       expect cell.by_old_module
         == OldModule.inflect(word, cell.slot.case.name, cell.slot.number is :plural, none)
     }
@@ -80,7 +80,7 @@ test "every form of the real old module reaches its cell unchanged" {
 
 test "an empty answer from the old module is a dispute" {
   OldModule.inflect.answer_next([])
-  expect Compared.of("talo").cells[0].disputed() == ["talo"]
+  expect Compared.of("talo", []).cells[0].disputed() == ["talo"]
 }
 
 const town = "kaupunki kaupungin kaupunkia kaupunkeja 5 G"
@@ -165,7 +165,7 @@ test "F isn't implied in place of another letter, in another type, or in the old
     english: "hand",
   })
 
-  expect Compared.of("käsi") fails :faulty("its stem and type make the basic form käti")
+  expect Compared.of("käsi", []) fails :faulty("its stem and type make the basic form käti")
 }
 
 test "an added entry gets the dictionary's checks, and some of its own" {
@@ -184,7 +184,7 @@ test "an added entry gets the dictionary's checks, and some of its own" {
 
 test "the old module's entry wins, even if it's faulty" {
   own = added_noun("kala kalan kalaa kalia 10")
-  expect Compared.of("kala", [own]) == Compared.of("kala")
+  expect Compared.of("kala", [own]) == Compared.of("kala", [])
   OldModule.lookup.answer_next(Entry {
     kotus_type: 4,
     gradation: "",
@@ -199,14 +199,14 @@ test "the old module's dictionary doesn't gain an added noun" {
   before = OldModule.headwords()
   _ = Compared.of("kaupunki", [added_noun(town)])
   expect OldModule.headwords() == before
-  expect Compared.of("kaupunki") fails :unknown
+  expect Compared.of("kaupunki", []) fails :unknown
 }
 
 test "on both sides, a compound's forms are its last part's, with the rest before them" {
   set_time_limit(120s)
   (typed, prefix) = each(("Rauta+", "rauta"), ("työ+väen-", "työväen-"), ("a-b+", "a-b"))
   for word in OldModule.headwords() {
-    alone = Compared.of(word)
+    alone = Compared.of(word, [])
     noun = alone.paradigm.noun
     given = [(Case.genitive, Number.singular), (:partitive, :singular), (:partitive, :plural)].map(
       ((case, number)) => prefix + alone.cell(Slot { case, number }).by_rules[0].text
@@ -241,7 +241,7 @@ test "a compound's forms have to be whole, and its parts marked" {
 // Returns an entry with the three forms that the rules make for this headword.
 fn fitting_entry(headword: Str, kotus_type: Int, gradation: Str) -> AddedNoun {
   blank = added_noun("{headword} x x x {kotus_type} {gradation}")
-  paradigm = Paradigm.of(Noun.find(blank.word(), [blank]))
+  paradigm = Paradigm.of(Noun.of_added(blank))
   AddedNoun {
     ..blank,
     genitive: paradigm.forms(Slot { case: :genitive, number: :singular })[0].text,

@@ -43,7 +43,7 @@ test "a change of noun, case, number or order gives another code" {
 expect code_of([("talo", Slot { case: :genitive, number: :plural })]) == "VNP04Y"
 
 test "a ruling that leaves the same answers in the key leaves the same sheet" {
-  all = ["kauppa", "meri", "omena"].map(word => Compared.of(word))
+  all = ["kauppa", "meri", "omena"].map(word => Compared.of(word, []))
   before = all.map(compared => Table.of(compared, Rulings { rulings: [] }))
   var tried = 0
   for compared in all {

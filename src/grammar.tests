@@ -1,5 +1,7 @@
 // The expected forms were written by hand, and don't come from the rules or the old module.
+import ./entry_checks
 import ./fakes { added_noun }
+import ./nouns { dictionary_noun }
 import ./old_module { Entry, OldModule }
 import ./rewrite { Rewrite }
 import ./rewrite_model { rewritten }
@@ -25,12 +27,12 @@ const unlisted_nouns = """
   pii piin piitä piitä 18
   """
 
-fn find(word: Str) -> Noun {
-  Noun.find(word, unlisted_nouns.lines().map(line => added_noun(line)))
+fn find(word: Str) -> Paradigm {
+  entry_checks.look_up(word, unlisted_nouns.lines().map(line => added_noun(line)))
 }
 
 fn forms(word: Str, number: Number, cases: [Case]) -> Text {
-  paradigm = Paradigm.of(find(word))
+  paradigm = find(word)
   cases
     .map(case => paradigm.forms(Slot { case, number }).map(form => marked(form)).join("/"))
     .join(" ")
@@ -141,7 +143,7 @@ test "omena has two plural stems" {
 
 test "every slot of every noun has forms, in plain letters and with no repeats" {
   for word in OldModule.headwords() {
-    paradigm = Paradigm.of(Noun.find(word))
+    paradigm = Paradigm.of(dictionary_noun(word))
     for slot in Slot.all() {
       texts = paradigm.forms(slot).map(form => form.text)
       expect texts.size > 0 and Set.of(texts).size == texts.size
@@ -151,7 +153,7 @@ test "every slot of every noun has forms, in plain letters and with no repeats" 
 }
 
 fn steps(word: Str, case: Case, number: Number, form: Str) -> Text? {
-  derivation = try derive(Noun.find(word), Slot { case, number }, form)
+  derivation = try derive(dictionary_noun(word), Slot { case, number }, form)
   derivation.changes.map(change => change.result).join(" ")
 }
 
@@ -169,8 +171,7 @@ test "a derivation follows the variant that was asked for" {
 }
 
 test "a compound's derivation has the whole word at every step" {
-  noun =
-    Noun.find("koulupoika", [added_noun("koulu+poika koulupojan koulupoikaa koulupoikia 10 D")])
+  noun = Noun.of_added(added_noun("koulu+poika koulupojan koulupoikaa koulupoikia 10 D"))
   genitive = Slot { case: :genitive, number: :singular }
   derivation = derive(noun, genitive, "koulupojan") else panic("the rules make it")
   expect derivation.start == "koulupoika+singular+genitive"
@@ -182,7 +183,7 @@ test "a compound's derivation has the whole word at every step" {
 test "the rules in turn reach every form that their composition gives" {
   set_time_limit(120s)
   for word in OldModule.headwords() {
-    paradigm = Paradigm.of(Noun.find(word))
+    paradigm = Paradigm.of(dictionary_noun(word))
     for slot in Slot.all() {
       for form in paradigm.forms(slot) {
         last = derive(paradigm.noun, slot, form.text)?.changes.last()?.result
@@ -269,7 +270,7 @@ test "every form, and every step of its explanation, is what searching and repla
   set_time_limit(120s)
   model = ModelGrammar.read()
   for word in OldModule.headwords() {
-    paradigm = Paradigm.of(Noun.find(word))
+    paradigm = Paradigm.of(dictionary_noun(word))
     for slot in Slot.all() {
       expected = model.paths(paradigm.noun, slot)
       made = paradigm.forms(slot)
@@ -373,7 +374,7 @@ const worked_steps = """
 
 // Returns the reasons that the noun's explanations give for this step.
 fn reasons_for(word: Str, before: Str, after: Str) -> Set<Text> {
-  paradigm = Paradigm.of(find(word))
+  paradigm = find(word)
   var reasons = Set<Text>()
   for slot in Slot.all() {
     for form in paradigm.forms(slot) {
@@ -434,14 +435,8 @@ test "a reason's condition is true of the word, for long and short stems of each
   var false_reasons = Map<Text, Text>()
   for kind in NounType.all {
     for stem in kind.stem_ends.words().list().flat_map(end => ["ti{end}", "perjant{end}"]) {
-      OldModule.lookup.answer_next(Entry {
-        kotus_type: kind.kotus,
-        gradation: "",
-        stem,
-        english: "it",
-      })
-
-      paradigm = Paradigm.of(Noun.find(stem))
+      entry = Entry { kotus_type: kind.kotus, gradation: "", stem, english: "it" }
+      paradigm = Paradigm.of(Noun.of(stem, entry))
       for slot in Slot.all() {
         for form in paradigm.forms(slot) {
           derivation = derive(paradigm.noun, slot, form.text) else panic("each form is explained")

@@ -1,3 +1,4 @@
+import ./nouns { dictionary_noun }
 import ./old_module { OldModule }
 import ./rulings { Ruling }
 
@@ -5,7 +6,7 @@ const partitive = Slot { case: :partitive, number: :singular }
 
 // Returns the tables of these nouns of the dictionary, before any ruling.
 pub fn tables_of(words: [Text]) -> List<Table> {
-  words.map(word => Table.of(Compared.of(word), Rulings { rulings: [] }))
+  words.map(word => Table.of(Compared.of(word, []), Rulings { rulings: [] }))
 }
 
 fn cell_of(by_rules: [Text], by_old_module: [Text]) -> Cell {
@@ -29,7 +30,7 @@ fn ruled(verdicts: [(Text, Verdict)]) -> Rulings {
 
 fn shown(outcome: Outcome) -> Text {
   match outcome {
-    :settled(answer) => answer.text(Noun.find("meri"))
+    :settled(answer) => answer.text(dictionary_noun("meri"))
     :awaits_ruling => "awaits"
     :all_ruled_wrong => "none"
   }
@@ -68,15 +69,15 @@ expect not may_overrule(cell_of(["a"], ["a"]), "b", :wrong)
 expect not may_overrule(cell_of(["a"], ["a"]), "a b", each(:right, :wrong))
 
 test "a table holds back just the disputed slot" {
-  unsettled = Table.of(Compared.of("meri"), ruled([]))
+  unsettled = Table.of(Compared.of("meri", []), ruled([]))
   expect Slot.all().filter(slot => unsettled.outcome(slot) is not :settled(_)) == [partitive]
 
-  settled = Table.of(Compared.of("meri"), ruled([("merta", :right), ("mertä", :wrong)]))
+  settled = Table.of(Compared.of("meri", []), ruled([("merta", :right), ("mertä", :wrong)]))
   expect shown(settled.outcome(partitive)) == "merta"
 }
 
 test "a rare form is marked" {
-  shop = Table.of(Compared.of("kauppa"), ruled([]))
+  shop = Table.of(Compared.of("kauppa", []), ruled([]))
   expect shown(shop.outcome(Slot { case: :genitive, number: :plural })) == "kauppojen / kauppain†"
 }
 
@@ -91,8 +92,8 @@ test "a rare form comes after one that only the old module gives" {
 
 test "every form that's printed is understood when it's typed back" {
   for word in OldModule.headwords() {
-    noun = Noun.find(word)
-    for cell in Compared.of(word).cells {
+    noun = dictionary_noun(word)
+    for cell in Compared.of(word, []).cells {
       for form in offered(cell, []) {
         expect spelling.for_matching(Answer { forms: [form] }.text(noun)) == form.text
       }

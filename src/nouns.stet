@@ -1,4 +1,4 @@
-// Looks a noun up in the old module's dictionary and the teacher's nouns, and validates its entry.
+// A noun as the rules need it, read from the old module's entry or the teacher's.
 import ./added_list
 import ./added_nouns { AddedNoun }
 import ./noun_types { Gradation, NounType }
@@ -18,20 +18,8 @@ pub type Noun {
   pub readonly added: AddedNoun? = none,  // what the teacher gave, if it's one of hers
 }
 
-pub type Refusal = unknown | faulty(why: Text) | faulty_addition(why: Text)
-
-pub fn Refusal.message(self, word: Str) -> Text {
-  match self {
-    :unknown => "{word}: unknown noun"
-    :faulty(why) => "{word}: faulty entry in the old module: {why}"
-    :faulty_addition(why) => "{word}: faulty entry that you added: {why}"
-  }
-}
-
-// Blames a fault on the entry that the noun came from.
-pub fn Noun.refusal(self, why: Str) -> Refusal {
-  if @added is none { :faulty(why) } else { :faulty_addition(why) }
-}
+// What's wrong with an entry.
+pub data Fault { why: Text }
 
 // The noun has the entry's stem, type, gradation and meaning.
 pub spec fn Noun.is_from(self, entry: Entry) -> Bool {
@@ -62,27 +50,6 @@ pub spec fn Noun.agrees_with(self, added: [AddedNoun]) -> Bool {
   }
 }
 
-pub fn Noun.find(word: Str, added: [AddedNoun] = []) -> Noun {
-  // A noun is never guessed at: it's the word that was asked for, as its entry has it.
-  claim if succeeds {
-    result.word == word and result.was_looked_up() and result.agrees_with(added)
-  }
-
-  claim OldModule.lookup.calls.size == 1
-
-  // A word is called unknown exactly when the dictionary lacks it and the teacher hasn't added it.
-  claim (fails :unknown)
-    == (OldModule.lookup(word: word) returned none and added.all(each => each.word() != word))
-
-  found = OldModule.lookup(word) catch e { fail Refusal.faulty(e.message) }
-  if found is some(entry) { return validate(word, entry) }
-
-  own = added_list.entry_for(added, word) else fail Refusal.unknown
-  if own.fault() is some(why) { fail Refusal.faulty_addition(why) }
-  noun = validate(word, own.entry()) catch :faulty(why) { fail Refusal.faulty_addition(why) }
-  Noun { ..noun, added: own }
-}
-
 // Returns what comes before the stem. Only a compound that the teacher added has anything there.
 pub fn Noun.prefix(self) -> Text { @added?.prefix() else "" }
 
@@ -102,25 +69,35 @@ pub fn Noun.title(self) -> Text { @for_display(@word) }
 // Returns none for a noun that the old module has its own entry for.
 pub fn Noun.lent_entry(self) -> LentEntry? { @added?.lent_entry() }
 
-fn validate(word: Str, entry: Entry) -> Noun {
+// Fails if the entry can't be read as a noun. This is one step of the checks in entry_checks.stet,
+// and the commands get their nouns from there.
+pub fn Noun.of(word: Str, entry: Entry) -> Noun {
   claim if succeeds {
     result.word == word and result.is_from(entry) and result.added is none
   }
 
   kind = NounType.from_kotus(entry.kotus_type)
-    else fail Refusal.faulty("the rules don't cover type {entry.kotus_type}")
+    else fail Fault { why: "the rules don't cover type {entry.kotus_type}" }
   if not entry.stem.chars.all(letter => spelling.letters.chars.has(letter)) {
-    fail Refusal.faulty("the stem {entry.stem} isn't all lower-case Finnish letters")
+    fail Fault { why: "the stem {entry.stem} isn't all lower-case Finnish letters" }
   }
 
   if not kind.stem_ends.words().any(end => entry.stem.ends_with(end)) {
-    fail Refusal.faulty("a stem of type {kind.kotus} has to end in one of: {kind.stem_ends}")
+    fail Fault { why: "a stem of type {kind.kotus} has to end in one of: {kind.stem_ends}" }
   }
 
-  if entry.english.is_blank() { fail Refusal.faulty("it has no meaning") }
+  if entry.english.is_blank() { fail Fault { why: "it has no meaning" } }
 
   alternation = find_alternation(entry, kind)
   Noun { word, english: entry.english, kind, stem: entry.stem, alternation }
+}
+
+pub fn Noun.of_added(own: AddedNoun) -> Noun {
+  claim if succeeds {
+    result.word == own.word() and result.is_from(own.entry()) and result.added == own
+  }
+
+  Noun { ..Noun.of(own.word(), own.entry()), added: own }
 }
 
 fn find_alternation(entry: Entry, kind: NounType) -> Alternation? {
@@ -135,16 +112,16 @@ fn find_alternation(entry: Entry, kind: NounType) -> Alternation? {
 
   if entry.gradation.is_empty() { return none }
   gradation = Gradation.from_letter(entry.gradation)
-    else fail Refusal.faulty("there's no gradation {entry.gradation}")
+    else fail Fault { why: "there's no gradation {entry.gradation}" }
   tail = kind.tail_of(entry.stem)
-    else fail Refusal.faulty("the rules don't cover gradation in type {kind.kotus}")
+    else fail Fault { why: "the rules don't cover gradation in type {kind.kotus}" }
 
   // A word's first letter never alternates.
   stem = entry.stem.char_list()
   strong = gradation.strong.char_list()
   at = stem.size - tail - strong.size
   if at < 1 or stem[at..at + strong.size] != strong {
-    fail Refusal.faulty("the stem has no {gradation.strong} for gradation {gradation.letter}")
+    fail Fault { why: "the stem has no {gradation.strong} for gradation {gradation.letter}" }
   }
 
   Alternation { gradation, at }

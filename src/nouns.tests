@@ -1,31 +1,20 @@
-import ./fakes { BrokenModule }
+pub fn dictionary_noun(word: Str) -> Noun {
+  Noun.of(word, OldModule.lookup(word) else panic("it's a headword"))
+}
 
 const shop = Entry { kotus_type: 9, gradation: "B", stem: "kauppa", english: "shop" }
 
 fn fault(entry: Entry) -> Text {
-  _ = validate("kauppa", entry) catch :faulty(why) { return why }
+  _ = Noun.of("kauppa", entry) catch e { return e.why }
   "valid"
 }
 
-test "every entry in the dictionary is valid" {
-  for word in OldModule.headwords() { expect Noun.find(word).word == word }
-}
-
 test "the consonants that alternate are the ones before the last syllable's vowel" {
-  expect Noun.find("kauppa").alternation == Alternation { gradation: :pp_p, at: 3 }
-  expect Noun.find("pöytä").alternation == Alternation { gradation: :t_d, at: 3 }
-  expect Noun.find("soitin").alternation == Alternation { gradation: :tt_t, at: 3 }
-  expect Noun.find("koe").alternation == Alternation { gradation: :k_lost, at: 2 }
-  expect Noun.find("talo").alternation is none
-}
-
-test "a word that's only like a headword is unknown" {
-  expect Noun.find(each("", "kaupa", "kaupan", "kirjakauppa", "poyta", "kauppa\0")) fails :unknown
-}
-
-test "an entry that the old module can't read is faulty"
-    with OldModule = BrokenModule { entry: none } {
-  expect Noun.find("kauppa") fails :faulty("too few values")
+  expect dictionary_noun("kauppa").alternation == Alternation { gradation: :pp_p, at: 3 }
+  expect dictionary_noun("pöytä").alternation == Alternation { gradation: :t_d, at: 3 }
+  expect dictionary_noun("soitin").alternation == Alternation { gradation: :tt_t, at: 3 }
+  expect dictionary_noun("koe").alternation == Alternation { gradation: :k_lost, at: 2 }
+  expect dictionary_noun("talo").alternation is none
 }
 
 test "each fault in an entry is named" {

@@ -155,7 +155,7 @@ test "every undisputed answer of every noun is in its place on each page" with s
   words = OldModule.headwords()
   var expected = old_answers(words)
   for word in words {
-    for cell in Compared.of(word).cells.filter(each => each.disputed().size > 0) {
+    for cell in Compared.of(word, []).cells.filter(each => each.disputed().size > 0) {
       _ = expected.swap_remove("{word} {cell.slot.name()}")
     }
   }
