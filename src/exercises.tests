@@ -44,14 +44,14 @@ expect code_of([("talo", Slot { case: :genitive, number: :plural })]) == "VNP04Y
 
 test "a ruling that leaves the same answers in the key leaves the same sheet" {
   all = ["kauppa", "meri", "omena"].map(word => Compared.of(word, []))
-  before = all.map(compared => Table.of(compared, Rulings { rulings: [] }))
+  before = all.map(compared => Table.of(compared, Rulings.from_saved([])))
   var tried = 0
   for compared in all {
     for cell in compared.cells {
       for form in cell.by_rules.map(each => each.text) + ["oma"] {
         for verdict in rulings.Verdict.all {
           ruling = Ruling { noun: compared.paradigm.noun.word, slot: cell.slot, form, verdict }
-          after = all.map(each => Table.of(each, Rulings { rulings: [ruling] }))
+          after = all.map(each => Table.of(each, Rulings.from_saved([ruling])))
           if asked(after, 99, 0).sorted() != asked(before, 99, 0).sorted() { continue }
           tried += 1
           expect asked(after, 4, tried) == asked(before, 4, tried)

@@ -6,7 +6,7 @@ const partitive = Slot { case: :partitive, number: :singular }
 
 // Returns the tables of these nouns of the dictionary, before any ruling.
 pub fn tables_of(words: [Text]) -> List<Table> {
-  words.map(word => Table.of(Compared.of(word, []), Rulings { rulings: [] }))
+  words.map(word => Table.of(Compared.of(word, []), Rulings.from_saved([])))
 }
 
 fn cell_of(by_rules: [Text], by_old_module: [Text]) -> Cell {
@@ -18,14 +18,8 @@ fn cell_of(by_rules: [Text], by_old_module: [Text]) -> Cell {
 }
 
 fn ruled(verdicts: [(Text, Verdict)]) -> Rulings {
-  Rulings {
-    rulings: verdicts.map(((form, verdict)) => Ruling {
-      noun: "meri",
-      slot: partitive,
-      form,
-      verdict,
-    }),
-  }
+  saved = verdicts.map(((form, verdict)) => Ruling { noun: "meri", slot: partitive, form, verdict })
+  Rulings.from_saved(saved)
 }
 
 fn shown(outcome: Outcome) -> Text {
@@ -101,18 +95,18 @@ test "every form that's printed is understood when it's typed back" {
   }
 }
 
-// Each letter of `forms` is a form that both sides give, and the capitals are rare.
+// Each letter of `forms` is a form that both sides give, and x and y are rare.
 fn without_rare(forms: Str, verdicts: [(Text, Verdict)]) -> Text {
-  by_rules = forms.chars.map(letter => Form { text: "{letter}", is_rare: letter is 'A'..='Z' })
+  by_rules = forms.chars.map(letter => Form { text: "{letter}", is_rare: letter is 'x' | 'y' })
   cell = Cell { slot: partitive, by_rules, by_old_module: by_rules.map(form => form.text) }
   shown(settle("meri", cell, ruled(verdicts)).without_rare_forms())
 }
 
 // The common forms stay in their order, with any that the teacher supplied.
-expect without_rare("bXaY", []) == "b / a"
-expect without_rare("aX", [("X", :right), ("c", :right)]) == "a / c"
-expect without_rare("aX", [("a", :wrong), ("c", :right)]) == "c"
+expect without_rare("bxay", []) == "b / a"
+expect without_rare("ax", [("x", :right), ("c", :right)]) == "a / c"
+expect without_rare("ax", [("a", :wrong), ("c", :right)]) == "c"
 
 // No answer is left blank, and one that's out of the key stays out.
-expect without_rare("aYX", [("a", :wrong)]) == "Y† / X†"
-expect without_rare("aX", [("a", :wrong), ("X", :wrong)]) == "none"
+expect without_rare("ayx", [("a", :wrong)]) == "y† / x†"
+expect without_rare("ax", [("a", :wrong), ("x", :wrong)]) == "none"

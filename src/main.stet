@@ -12,11 +12,12 @@ import ./rulings { Ruling, Rulings }
 import ./sheets
 import ./slots { Case, Number, Slot }
 import ./spelling
+import ./teacher_file { Decisions }
 
 // The table comes from comparing its noun, under the rulings that were last read from the file.
 spec fn is_current(table: Table) -> Bool {
-  last rulings.load returned ruled
-    and any Compared.of returned compared { table.is_from(compared, ruled) }
+  last teacher_file.load returned decided
+    and any Compared.of returned compared { table.is_from(compared, decided.rulings) }
 }
 
 spec fn Command.has_no_rare(self) -> Bool {
@@ -52,16 +53,18 @@ claim before sheets.save(_, tables, chosen) {
 
 // Each noun on the sheets is the old module's, or else is from its entry in the file that was read.
 claim before sheets.save(_, tables, _) {
-  last rulings.load returned ruled and every table in tables { table.noun.agrees_with(ruled.nouns) }
+  last teacher_file.load returned decided
+    and every table in tables { table.noun.agrees_with(decided.nouns) }
 }
 
 // No student is marked by a doubtful or partial answer. This goes back to what the Python returned,
 // and doesn't rely on cells, tables or `settle`.
 claim before sheets.save(_, _, chosen) {
-  last rulings.load returned ruled and every exercise in chosen { is_fair(exercise, ruled) }
+  last teacher_file.load returned decided
+    and every exercise in chosen { is_fair(exercise, decided.rulings) }
 }
 
-spec fn is_fair(exercise: Exercise, ruled: Rulings) -> Bool {
+spec fn is_fair(exercise: Exercise, rulings: Rulings) -> Bool {
   any OldModule.inflect(word, case, is_plural, lent) returned given {
     word == exercise.noun.word
       and lent == exercise.noun.lent_entry()
@@ -71,7 +74,7 @@ spec fn is_fair(exercise: Exercise, ruled: Rulings) -> Bool {
         exercise.noun,
         exercise.slot,
         given.map(form => spelling.for_matching(form)),
-        ruled,
+        rulings,
       )
   }
 }
@@ -80,16 +83,16 @@ spec fn is_fair(exercise: Exercise, ruled: Rulings) -> Bool {
 // name.
 claim before sheets.save(folder, _, _) {
   any sheets.would_replace(checked, file) returned false {
-    checked == folder and last rulings.load(file, _) returned _
+    checked == folder and last teacher_file.load(file, _) returned _
   }
 }
 
 // Nothing else writes a file.
 claim never uses files except [
   files.read,
-  rulings.save,
-  rulings.save_noun,
-  rulings.remove_noun,
+  teacher_file.save_rulings,
+  teacher_file.save_noun,
+  teacher_file.remove_noun,
   sheets.save,
 ]
 
@@ -161,8 +164,8 @@ fn print(text: Str) {
   }
 }
 
-fn load_rulings(file: Path, must_exist: Bool = false) -> Rulings {
-  rulings.load(file, must_exist) catch e {
+fn load(file: Path, must_exist: Bool = false) -> Decisions {
+  teacher_file.load(file, must_exist) catch e {
     fail Stop { code: cannot_run, message: "can't read the rulings: {e}" }
   }
 }
@@ -221,11 +224,12 @@ fn list(added: [AddedNoun]) -> u8 {
   found.exit_code()
 }
 
-fn print_tables(words: [Text], no_rare: Bool, ruled: Rulings) -> u8 {
-  claim before reports.case_table(table) { table.noun.agrees_with(ruled.nouns) }
+fn print_tables(words: [Text], no_rare: Bool, decided: Decisions) -> u8 {
+  claim before reports.case_table(table) { table.noun.agrees_with(decided.nouns) }
 
-  found = find_typed(words, ruled.nouns)
-  printed = found.nouns.map(each => reports.case_table(Table.of(each, ruled).shown(no_rare)))
+  found = find_typed(words, decided.nouns)
+  printed =
+    found.nouns.map(each => reports.case_table(Table.of(each, decided.rulings).shown(no_rare)))
   print(printed.join("\n"))
   found.exit_code()
 }
@@ -234,29 +238,29 @@ fn cannot_write(why: Str) -> Stop {
   Stop { code: cannot_run, message: "can't write the sheets: {why}" }
 }
 
-fn write_sheets(words: [Text], sheet: Worksheet, ruled: Rulings, rulings_file: Path) -> u8 {
+fn write_sheets(words: [Text], sheet: Worksheet, decided: Decisions, rulings_file: Path) -> u8 {
   claim before sheets.save(_, _, saved) {
-    every exercise in saved { is_fair(exercise, ruled) }
+    every exercise in saved { is_fair(exercise, decided.rulings) }
   }
 
   claim before sheets.save(_, saved, _) {
-    every table in saved { table.noun.agrees_with(ruled.nouns) }
+    every table in saved { table.noun.agrees_with(decided.nouns) }
   }
 
-  found = find_typed(words, ruled.nouns)
+  found = find_typed(words, decided.nouns)
   if found.nouns.is_empty() {
     fail Stop { code: needs_attention, message: "no sheets were written" }
   }
 
-  tables = found.nouns.map(each => Table.of(each, ruled))
+  tables = found.nouns.map(each => Table.of(each, decided.rulings))
   cases = if sheet.cases.is_empty() { Case.all[..] } else { sheet.cases[..] }
   chosen = exercises.choose(tables, cases, sheet.per_noun, sheet.seed)
-  prove every exercise in chosen { is_fair(exercise, ruled) } by {
-    prove any each in found.nouns { exercise.is_from(Table.of(each, ruled)) }
+  prove every exercise in chosen { is_fair(exercise, decided.rulings) } by {
+    prove any each in found.nouns { exercise.is_from(Table.of(each, decided.rulings)) }
     prove every each in found.nouns {
-      if exercise.is_from(Table.of(each, ruled)) { is_fair(exercise, ruled) }
+      if exercise.is_from(Table.of(each, decided.rulings)) { is_fair(exercise, decided.rulings) }
     } by {
-      exercises.drawn_answers_are_fair(exercise, each, ruled)
+      exercises.drawn_answers_are_fair(exercise, each, decided.rulings)
     }
   }
 
@@ -275,13 +279,14 @@ fn write_sheets(words: [Text], sheet: Worksheet, ruled: Rulings, rulings_file: P
   found.exit_code()
 }
 
-fn compare(ruled: Rulings) -> u8 {
+fn compare(decided: Decisions) -> u8 {
   // It passes only if every headword was compared, and each disputed form has a ruling.
   claim if succeeds and result == 0 {
     any OldModule.headwords returned words {
       every word in words {
         any Compared.of returned compared {
-          compared.paradigm.noun.word == word and not key.has_open_dispute(compared, ruled)
+          compared.paradigm.noun.word == word
+            and not key.has_open_dispute(compared, decided.rulings)
         }
       }
     }
@@ -289,9 +294,10 @@ fn compare(ruled: Rulings) -> u8 {
 
   // The same goes for every noun that the teacher added.
   claim if succeeds and result == 0 {
-    every own in ruled.nouns {
+    every own in decided.nouns {
       any Compared.of returned compared {
-        compared.paradigm.noun.word == own.word() and not key.has_open_dispute(compared, ruled)
+        compared.paradigm.noun.word == own.word()
+          and not key.has_open_dispute(compared, decided.rulings)
       }
     }
   }
@@ -299,12 +305,12 @@ fn compare(ruled: Rulings) -> u8 {
   // It asks for attention only over a refused noun or an open dispute.
   claim if succeeds and result != 0 {
     (Compared.of failed _)
-      or any Compared.of returned compared { key.has_open_dispute(compared, ruled) }
+      or any Compared.of returned compared { key.has_open_dispute(compared, decided.rulings) }
   }
 
-  found = find_every(ruled.nouns)
-  print(reports.comparison_report(found.nouns, ruled))
-  has_open_dispute = found.nouns.any(each => Table.of(each, ruled).awaits_ruling())
+  found = find_every(decided.nouns)
+  print(reports.comparison_report(found.nouns, decided.rulings))
+  has_open_dispute = found.nouns.any(each => Table.of(each, decided.rulings).awaits_ruling())
   if has_open_dispute { needs_attention } else { found.exit_code() }
 }
 
@@ -318,14 +324,14 @@ fn find_one(typed: Str, added: [AddedNoun]) -> Compared {
 }
 
 // A form that fills several slots is explained for each.
-fn explain(typed: Str, form: Str, ruled: Rulings) -> u8 {
-  compared = find_one(typed, ruled.nouns)
+fn explain(typed: Str, form: Str, decided: Decisions) -> u8 {
+  compared = find_one(typed, decided.nouns)
   noun = compared.paradigm.noun
   var explanations = List<Text>()
   for cell in compared.cells.filter(each => each.rules_give(form)) {
     steps =
       grammar.derive(noun, cell.slot, form) else panic("the rules give what their composition does")
-    explanations.push(reports.explanation(noun, cell, form, steps, ruled))
+    explanations.push(reports.explanation(noun, cell, form, steps, decided.rulings))
   }
 
   if explanations.is_empty() {
@@ -389,7 +395,7 @@ fn objection(
 // Saves all of the verdicts, or none of them.
 fn rule(noun: Str, slot: Slot, verdicts: Verdicts, file: Path) -> u8 {
   // It saves each verdict that the teacher gave, and no other.
-  claim before rulings.save(path, saved) {
+  claim before teacher_file.save_rulings(path, saved) {
     path == file and every ruling: Ruling {
       saved.has(ruling)
         == (ruling.noun == spelling.for_matching(noun)
@@ -399,17 +405,17 @@ fn rule(noun: Str, slot: Slot, verdicts: Verdicts, file: Path) -> u8 {
   }
 
   // Nothing is saved unless every one of them is allowed.
-  claim before rulings.save(_, saved) {
-    last rulings.load(file, _) returned earlier and any find_one returned compared {
+  claim before teacher_file.save_rulings(_, saved) {
+    last teacher_file.load(file, _) returned earlier and any find_one returned compared {
       every ruling in saved {
-        is_allowed(ruling, compared.cell(slot), earlier, verdicts.overrule)
+        is_allowed(ruling, compared.cell(slot), earlier.rulings, verdicts.overrule)
       }
     }
   }
 
-  claim if succeeds { rulings.save returned _ }
+  claim if succeeds { teacher_file.save_rulings returned _ }
 
-  earlier = load_rulings(file)
+  earlier = load(file)
   compared = find_one(noun, earlier.nouns)
   word = compared.paradigm.noun.word
   cell = compared.cell(slot)
@@ -427,23 +433,23 @@ fn rule(noun: Str, slot: Slot, verdicts: Verdicts, file: Path) -> u8 {
     })
 
   for ruling in added {
-    if objection(ruling, added, cell, earlier, verdicts.overrule) is some(message) {
+    if objection(ruling, added, cell, earlier.rulings, verdicts.overrule) is some(message) {
       fail Stop { code: needs_attention, message }
     }
   }
 
-  rulings.save(file, added) catch e {
+  teacher_file.save_rulings(file, added) catch e {
     fail Stop { code: cannot_run, message: "can't save the rulings: {e}" }
   }
 
-  print(reports.ruling_result(compared.paradigm.noun, cell, load_rulings(file)))
+  print(reports.ruling_result(compared.paradigm.noun, cell, load(file).rulings))
   0
 }
 
 // The entry is checked just as it will be each time that it's used.
 fn add(own: AddedNoun, file: Path) -> u8 {
   // It saves just what was given, and only once that has been compared as a noun of the teacher's.
-  claim before rulings.save_noun(path, saved) {
+  claim before teacher_file.save_noun(path, saved) {
     path == file
       and saved == own
       and any Compared.of returned compared {
@@ -451,9 +457,9 @@ fn add(own: AddedNoun, file: Path) -> u8 {
       }
   }
 
-  claim if succeeds { rulings.save_noun returned _ }
+  claim if succeeds { teacher_file.save_noun returned _ }
 
-  ruled = load_rulings(file)
+  decided = load(file)
   word = own.word()
   taken = cannot_add(own, "the old module already has {word}")
   compared = Compared.of(word, [own]) catch refusal {
@@ -462,12 +468,12 @@ fn add(own: AddedNoun, file: Path) -> u8 {
 
   if compared.paradigm.noun.added is none { fail taken }
 
-  did_replace = rulings.save_noun(file, own) catch e {
+  did_replace = teacher_file.save_noun(file, own) catch e {
     fail Stop { code: cannot_run, message: "can't save the noun: {e}" }
   }
 
   done = if did_replace { "Replaced" } else { "Added" }
-  table = Table.of(compared, ruled)
+  table = Table.of(compared, decided.rulings)
   print("{done} {table.noun.title()}.\n{reports.case_table(table)}")
   0
 }
@@ -484,8 +490,8 @@ fn cannot_add(own: AddedNoun, why: Str) -> Stop {
 }
 
 fn remove(word: Str, file: Path) -> u8 {
-  removed = rulings.remove_noun(file, word) catch e {
-    fail if e is rulings.NotAdded {} {
+  removed = teacher_file.remove_noun(file, word) catch e {
+    fail if e is teacher_file.NotAdded {} {
       Stop { code: needs_attention, message: "{word}: you haven't added this noun" }
     } else {
       Stop { code: cannot_run, message: "can't remove the noun: {e}" }
@@ -498,11 +504,11 @@ fn remove(word: Str, file: Path) -> u8 {
 
 fn run(options: Options) -> u8 {
   // No dispute is settled behind the teacher's back.
-  claim if options.command is not :rule(_, _, _, _) { rulings.save never called }
+  claim if options.command is not :rule(_, _, _, _) { teacher_file.save_rulings never called }
 
   // A noun is saved only by `add`, and dropped only by a `remove` that names it.
-  claim if options.command is not :add(_, _, _, _, _) { rulings.save_noun never called }
-  claim before rulings.remove_noun(_, word) {
+  claim if options.command is not :add(_, _, _, _, _) { teacher_file.save_noun never called }
+  claim before teacher_file.remove_noun(_, word) {
     options.command is :remove(typed) and word == spelling.for_matching(typed)
   }
 
@@ -518,14 +524,13 @@ fn run(options: Options) -> u8 {
   // A named file that's missing is likely a typing slip, so only `rule` and `add` go on without it.
   must_exist = options.rulings is not none
   match options.command {
-    :list => list(load_rulings(rulings_file, must_exist).nouns)
-    :table(words, display) =>
-      print_tables(words, display.no_rare, load_rulings(rulings_file, must_exist))
+    :list => list(load(rulings_file, must_exist).nouns)
+    :table(words, display) => print_tables(words, display.no_rare, load(rulings_file, must_exist))
     :sheets(words, sheet) =>
-      write_sheets(words, sheet, load_rulings(rulings_file, must_exist), rulings_file)
+      write_sheets(words, sheet, load(rulings_file, must_exist), rulings_file)
     :explain(noun, form) =>
-      explain(noun, spelling.for_matching(form), load_rulings(rulings_file, must_exist))
-    :compare => compare(load_rulings(rulings_file, must_exist))
+      explain(noun, spelling.for_matching(form), load(rulings_file, must_exist))
+    :compare => compare(load(rulings_file, must_exist))
     :rule(noun, case, number, verdicts) => rule(noun, Slot { case, number }, verdicts, rulings_file)
     :add(headword, genitive, partitive, partitive_plural, details) => {
       own = AddedNoun {
@@ -541,7 +546,7 @@ fn run(options: Options) -> u8 {
       add(own, rulings_file)
     }
     :remove(noun) => {
-      _ = load_rulings(rulings_file, must_exist)  // This stops at a missing or damaged file.
+      _ = load(rulings_file, must_exist)  // This stops at a missing or damaged file.
       remove(spelling.for_matching(noun), rulings_file)
     }
   }

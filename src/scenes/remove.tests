@@ -5,7 +5,7 @@ import server/scenarios {
 }
 import ../fakes { added_noun }
 import ../main { with_tool }
-import ../rulings { Rulings }
+import ../teacher_file { SavedFile }
 import ./reading { added_rows, page }
 import ./samples {
   add_factory, add_ocean, add_railway, add_town, ocean, rule_on_meri, town, write_nouns,
@@ -84,7 +84,7 @@ test "an entry that's faulty, doubled or passed over can be removed" with scenar
       expect run_command("remove {word}") == CommandResult { stdout: "Removed {word}.\n" }
     }
 
-    expect json.decode<Rulings>(page("rulings.json")).nouns == [added_noun(town)]
+    expect json.decode<SavedFile>(page("rulings.json")).nouns == [added_noun(town)]
     expect run_command("table kala").exit_code == 0
   })
 }

@@ -4,8 +4,9 @@ import server/scenarios {
   CommandResult, check_all_or_nothing, check_concurrent, read_file, run_command, write_file,
 }
 import ../main { with_tool }
-import ../rulings { Ruling, Rulings }
+import ../rulings { Ruling }
 import ../slots { Slot }
+import ../teacher_file { SavedFile }
 import ./reading { expect_everywhere, old_answers, page, read_key, read_printed_tables }
 import ./samples { no_rulings, rule_on_meri, strike_kauppain, supply_vuonna }
 
@@ -15,7 +16,7 @@ const overrule_hint = "; add --overrule to rule on it anyway"
 fn write_essives(edited: [(Text, Text, rulings.Verdict)]) {
   slot = Slot { case: :essive, number: :singular }
   saved = edited.map(((noun, form, verdict)) => Ruling { noun, slot, form, verdict })
-  write_file("rulings.json", json.encode(Rulings { rulings: saved }))
+  write_file("rulings.json", json.encode(SavedFile { rulings: saved }))
 }
 
 test "a form enters the table once both sides of its dispute are ruled on" with scenarios {
@@ -214,11 +215,11 @@ test "an edited ruling counts as a typed one does, however it's spelled" with sc
   (forms, expected) = each(("vyö vyön vyötä vöitä", "vy'önä"), ("Vyö Vyön Vyötä Vöitä", "Vy'önä"))
   with_tool(() => {
     write_essives([("Vyö", "Vyönä", :right), (noun, struck, :wrong), (noun, supplied, :right)])
-    edited = json.decode<Rulings>(page("rulings.json")).rulings
+    edited = json.decode<SavedFile>(page("rulings.json")).rulings
     expect run_command("add {forms} --type 19 --meaning belt").exit_code == 0
     answers = read_printed_tables(run_command("table vyö").stdout)
     expect answers.get("{forms.cut(' ').0} essive singular") == [expected]
-    expect json.decode<Rulings>(page("rulings.json")).rulings == edited
+    expect json.decode<SavedFile>(page("rulings.json")).rulings == edited
   })
 }
 

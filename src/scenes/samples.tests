@@ -2,7 +2,7 @@
 import json
 import server/scenarios { write_file }
 import ../fakes { added_noun }
-import ../rulings { Rulings }
+import ../teacher_file { SavedFile }
 
 pub const rule_on_meri = "rule meri partitive singular --right merta --wrong mertä"
 pub const supply_vuonna = "rule vuosi essive singular --overrule --right Vuonna"
@@ -46,6 +46,6 @@ pub const shop_table = """
 
 // Each line is for `added_noun`.
 pub fn write_nouns(lines: [Text]) {
-  saved = Rulings { rulings: [], nouns: lines.map(line => added_noun(line)) }
+  saved = SavedFile { rulings: [], nouns: lines.map(line => added_noun(line)) }
   write_file("rulings.json", json.encode(saved))
 }

@@ -7,8 +7,8 @@ const partitive = Slot { case: :partitive, number: :singular }
 const merta = Ruling { noun: "meri", slot: partitive, form: "merta", verdict: :right }
 
 test "a ruling is about one form in one slot of one noun" {
-  save("rulings.json", [merta])
-  saved = load("rulings.json")
+  save_rulings("rulings.json", [merta])
+  saved = load("rulings.json").rulings
   expect saved.verdict("meri", partitive, "merta") == :right
   expect saved.verdict("meri", partitive, "mertä") is none
   expect saved.verdict("merta", partitive, "merta") is none
@@ -16,17 +16,18 @@ test "a ruling is about one form in one slot of one noun" {
 }
 
 test "the teacher can change her mind" {
-  save("rulings.json", [merta])
-  save("rulings.json", [Ruling { ..merta, verdict: :wrong }])
-  expect load("rulings.json").verdict("meri", partitive, "merta") == :wrong
+  save_rulings("rulings.json", [merta])
+  save_rulings("rulings.json", [Ruling { ..merta, verdict: :wrong }])
+  expect load("rulings.json").rulings.verdict("meri", partitive, "merta") == :wrong
 }
 
 test "what's saved is read back" (first: List<Ruling>, second: List<Ruling>) {
-  expect load("rulings.json").rulings.is_empty()
-  save("rulings.json", first)
-  save("rulings.json", second)
+  expect load("rulings.json").rulings.in_order.is_empty()
+  save_rulings("rulings.json", first)
+  save_rulings("rulings.json", second)
   expect decode(io.read("rulings.json")).rulings == first + second
-  expect load("rulings.json") == Rulings { rulings: first + second }.as_typed()
+  expect load("rulings.json")
+    == Decisions { rulings: Rulings.from_saved(first + second), nouns: [] }
 }
 
 // The built program wrote this.
@@ -50,8 +51,8 @@ test "a real file is read, even after an editor has saved it" {
   io.save("rulings.json", each("{sample}\n", "\u{feff}{sample.replace("\n", "\r\n")}"))
   slot = Slot { case: :inessive, number: :plural }
   earlier = Ruling { noun: "reikä", slot, form: "rei'issä", verdict: :right }
-  save("rulings.json", [merta])
-  expect load("rulings.json").rulings == [earlier, merta]
+  save_rulings("rulings.json", [merta])
+  expect load("rulings.json").rulings.in_order == [earlier, merta]
 }
 
 test "a file that's cut short is never taken for one with fewer rulings" {
@@ -63,13 +64,13 @@ test "a damaged file is refused and left alone" {
   damaged = each("", `{}`, `{"rulings": [`, `{"rulings": [], "more": 1}`)
   io.save("rulings.json", damaged)
   expect load("rulings.json") fails json.Error { .. }
-  expect save("rulings.json", [merta]) fails json.Error { .. }
+  expect save_rulings("rulings.json", [merta]) fails json.Error { .. }
   expect io.read_text("rulings.json") == damaged
 }
 
 test "a file with no added nouns is written as it was before there were any" {
   slot = Slot { case: :inessive, number: :plural }
-  save("rulings.json", [Ruling { noun: "reikä", slot, form: "rei'issä", verdict: :right }])
+  save_rulings("rulings.json", [Ruling { noun: "reikä", slot, form: "rei'issä", verdict: :right }])
   expect io.read_text("rulings.json") == "{sample}\n"
 }
 
@@ -92,10 +93,11 @@ const sample_with_noun = `
 
 test "an added noun is read, and outlasts a ruling" {
   io.save("rulings.json", sample_with_noun)
-  save("rulings.json", [merta])
+  save_rulings("rulings.json", [merta])
   railway = added_noun("rauta+tie rautatien rautatietä rautateitä 19")
-  expect load("rulings.json")
-    == Rulings { rulings: [merta], nouns: [AddedNoun { ..railway, meaning: "railway" }] }
+  loaded = load("rulings.json")
+  expect loaded.rulings.in_order == [merta]
+  expect loaded.nouns == [AddedNoun { ..railway, meaning: "railway" }]
 }
 
 test "a noun that has lost its shape makes the file damaged" {
