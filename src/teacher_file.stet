@@ -21,23 +21,6 @@ pub SavedFile is Json {
 // What the commands go by.
 pub data Decisions { rulings: Rulings, nouns: List<AddedNoun> }
 
-fn SavedFile.record(edit self, ruling: Ruling) {
-  // The new ruling counts, and every other form's ruling stays as it was.
-  claim every noun: Text, slot: Slot, form: Text {
-    is_named = noun == spelling.for_matching(ruling.noun)
-      and slot == ruling.slot
-      and form == spelling.for_matching(ruling.form)
-    rulings.saved_verdict(@rulings, noun, slot, form)
-      == if is_named {
-        ruling.verdict
-      } else {
-        rulings.saved_verdict(old @rulings, noun, slot, form)
-      }
-  }
-
-  @rulings.push(ruling)
-}
-
 // A file that's missing has no rulings. One that's damaged is an error, and is never overwritten.
 fn decode(contents: [u8]?) -> SavedFile {
   claim if succeeds {
@@ -79,83 +62,104 @@ pub fn load(file: Path, must_exist: Bool = false) -> Decisions {
   Decisions { rulings: Rulings.from_saved(saved), nouns }
 }
 
-// Adds to what the file holds now, even if another run has just changed it.
 pub fn save_rulings(file: Path, added: [Ruling]) {
   claim never uses files except [io.update]
 
-  io.update(file, contents => extended(contents, added))
+  _ = update(file, :add_rulings(added))
 }
 
-fn extended(contents: [u8]?, added: [Ruling]) -> List<u8> {
-  // Nothing is lost: the new file holds the old one's nouns, its rulings, and then the added ones.
-  // So a file that can't be read is never replaced.
-  claim if succeeds {
-    any saved: SavedFile {
-      json.means_as_saved(result, saved)
-        and saved.rulings == decode(contents).rulings + added
-        and saved.nouns == decode(contents).nouns
-    }
-  }
-
-  var all = decode(contents)
-  for ruling in added { all.record(ruling) }
-  encode(all)
-}
-
-// Adds the noun to what the file holds now. Returns true if it replaced an entry.
+// Returns true if it replaced an entry.
 pub fn save_noun(file: Path, own: AddedNoun) -> Bool {
   claim never uses files except [io.update]
 
-  var did_replace = false
-  io.update(file, contents => {
-    did_replace = added_list.entry_for(decode(contents).nouns, own.word()) is not none
-    with_noun(contents, own)
-  })
-
-  did_replace
-}
-
-fn with_noun(contents: [u8]?, own: AddedNoun) -> List<u8> {
-  // No ruling is lost, and the nouns change in no other way.
-  claim if succeeds {
-    any saved: SavedFile {
-      json.means_as_saved(result, saved)
-        and saved.rulings == decode(contents).rulings
-        and saved.nouns == added_list.with_entry(decode(contents).nouns, own)
-    }
-  }
-
-  all = decode(contents)
-  encode(SavedFile { ..all, nouns: added_list.with_entry(all.nouns, own) })
+  update(file, :put_noun(own)) is not none
 }
 
 pub data NotAdded {}
 
-// Drops the noun from what the file holds now. Its rulings stay, and count again if it comes back.
-// Returns the entry that it had.
+// Returns the entry that the noun had. Its rulings stay, and count again if it comes back.
 pub fn remove_noun(file: Path, word: Str) -> AddedNoun {
   claim never uses files except [io.update]
 
-  var removed: AddedNoun? = none
-  io.update(file, contents => {
-    removed = added_list.entry_for(decode(contents).nouns, word)
-    without_noun(contents, word)
-  })
-
-  removed else panic("without_noun fails if there's no entry")
+  update(file, :drop_noun(word)) else panic("dropping a noun fails if it has no entry")
 }
 
-fn without_noun(contents: [u8]?, word: Str) -> List<u8> {
-  // No ruling is lost, not even this noun's, and nor is any other noun.
+type Change = add_rulings([Ruling]) | put_noun(AddedNoun) | drop_noun(Str)
+
+// Changes what the file holds now, even if another run has just changed it. Returns the entry that
+// was replaced or dropped, if any.
+fn update(file: Path, change: Change) -> AddedNoun? {
+  var displaced: AddedNoun? = none  // `io.update` has no result of its own to carry this.
+  io.update(file, contents => {
+    rewritten = rewrite(contents, change)
+    displaced = rewritten.displaced
+    rewritten.contents
+  })
+
+  displaced
+}
+
+// Nothing is lost. Rulings are only added at the end, and the nouns change only as was asked.
+spec fn SavedFile.follows(self, before: SavedFile, change: Change) -> Bool {
+  match change {
+    :add_rulings(added) => @rulings == before.rulings + added and @nouns == before.nouns
+    :put_noun(own) =>
+      @rulings == before.rulings and @nouns == added_list.with_entry(before.nouns, own)
+    :drop_noun(word) =>
+      @rulings == before.rulings and @nouns == added_list.without_entry(before.nouns, word)
+  }
+}
+
+data Rewritten { contents: List<u8>, displaced: AddedNoun? }
+
+fn rewrite(contents: [u8]?, change: Change) -> Rewritten {
+  // The new contents follow from the old, so a file that can't be read is never replaced.
   claim if succeeds {
     any saved: SavedFile {
-      json.means_as_saved(result, saved)
-        and saved.rulings == decode(contents).rulings
-        and saved.nouns == added_list.without_entry(decode(contents).nouns, word)
+      json.means_as_saved(result.contents, saved) and saved.follows(decode(contents), change)
     }
   }
 
-  all = decode(contents)
-  if added_list.entry_for(all.nouns, word) is none { fail NotAdded {} }
-  encode(SavedFile { ..all, nouns: added_list.without_entry(all.nouns, word) })
+  var saved = decode(contents)
+  displaced = saved.apply(change)
+  Rewritten { contents: encode(saved), displaced }
+}
+
+// Returns the entry that was replaced or dropped, if any.
+fn SavedFile.apply(edit self, change: Change) -> AddedNoun? {
+  claim if succeeds { @follows(old self, change) }
+
+  match change {
+    :add_rulings(added) => {
+      for ruling in added { @record(ruling) }
+      none
+    }
+    :put_noun(own) => {
+      replaced = added_list.entry_for(@nouns, own.word())
+      @nouns = added_list.with_entry(@nouns, own)
+      replaced
+    }
+    :drop_noun(word) => {
+      dropped = added_list.entry_for(@nouns, word) else fail NotAdded {}
+      @nouns = added_list.without_entry(@nouns, word)
+      dropped
+    }
+  }
+}
+
+fn SavedFile.record(edit self, ruling: Ruling) {
+  // The new ruling counts, and every other form's ruling stays as it was.
+  claim every noun: Text, slot: Slot, form: Text {
+    is_named = noun == spelling.for_matching(ruling.noun)
+      and slot == ruling.slot
+      and form == spelling.for_matching(ruling.form)
+    rulings.saved_verdict(@rulings, noun, slot, form)
+      == if is_named {
+        ruling.verdict
+      } else {
+        rulings.saved_verdict(old @rulings, noun, slot, form)
+      }
+  }
+
+  @rulings.push(ruling)
 }
