@@ -2,9 +2,8 @@
 import ./comparison { Cell, Compared }
 import ./grammar { Form, Paradigm }
 import ./nouns { Noun }
-import ./rulings { Rulings, Verdict }
+import ./rulings { Rulings }
 import ./slots { Slot }
-import ./spelling
 
 // Every Answer comes from `settle`, and tables, exercises and the key get their forms from nothing
 // else. Only a table may show one with fewer forms, by `without_rare_forms`.
@@ -23,20 +22,6 @@ spec fn Answer.has(self, text: Str) -> Bool { @forms.any(form => form.text == te
 // Returns the disputed forms that the teacher hasn't ruled on.
 pub fn unruled(word: Str, cell: Cell, rulings: Rulings) -> List<Text> {
   cell.disputed().filter(text => rulings.verdict(word, cell.slot, text) is none)
-}
-
-// The teacher may rule on a disputed form, or change a ruling. Anything else is likely a typing
-// slip.
-pub fn may_rule_on(word: Str, cell: Cell, form: Str, rulings: Rulings) -> Bool {
-  cell.disputed().has(form) or rulings.verdict(word, cell.slot, form) is not none
-}
-
-// When she overrules, she may also rule on any form that a side gives, and supply a word of her
-// own.
-pub fn may_overrule(cell: Cell, form: Str, verdict: Verdict) -> Bool {
-  cell.rules_give(form)
-    or cell.by_old_module.has(form)
-    or (verdict is :right and spelling.is_word(form))
 }
 
 // A form that only one side gives has no ruling.

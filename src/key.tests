@@ -1,6 +1,7 @@
 import ./nouns { dictionary_noun }
 import ./old_module { OldModule }
-import ./rulings { Ruling }
+import ./rulings { Ruling, Verdict }
+import ./spelling
 
 const partitive = Slot { case: :partitive, number: :singular }
 
@@ -9,7 +10,7 @@ pub fn tables_of(words: [Text]) -> List<Table> {
   words.map(word => Table.of(Compared.of(word, []), Rulings.from_saved([])))
 }
 
-fn cell_of(by_rules: [Text], by_old_module: [Text]) -> Cell {
+pub fn cell_of(by_rules: [Text], by_old_module: [Text]) -> Cell {
   Cell {
     slot: partitive,
     by_rules: by_rules.map(text => Form { text, is_rare: false }),
@@ -55,12 +56,6 @@ expect key_for(["a"], ["a"], [("b", :right)]) == "a / b"
 expect key_for(["a"], ["a"], [("b", :right), ("b", :right)]) == "a / b"
 expect key_for(["a"], ["a"], [("b", :right), ("b", :wrong)]) == "a"
 expect key_for(["a", "b"], ["a", "b"], [("b", :wrong)]) == "a"
-
-// Only a form that neither side gives has to be a word, and it can't be ruled wrong.
-expect may_overrule(cell_of(["a b"], ["a b"]), "a b", each(:right, :wrong))
-expect may_overrule(cell_of(["a"], ["a"]), "b", :right)
-expect not may_overrule(cell_of(["a"], ["a"]), "b", :wrong)
-expect not may_overrule(cell_of(["a"], ["a"]), "a b", each(:right, :wrong))
 
 test "a table holds back just the disputed slot" {
   unsettled = Table.of(Compared.of("meri", []), ruled([]))

@@ -2,7 +2,7 @@ import cli
 import io
 import system
 import ./added_nouns { AddedNoun }
-import ./comparison { Cell, Compared }
+import ./comparison { Compared }
 import ./exercises { Exercise, PerNoun }
 import ./grammar
 import ./key { Table }
@@ -13,6 +13,7 @@ import ./sheets
 import ./slots { Case, Number, Slot }
 import ./spelling
 import ./teacher_file { Decisions }
+import ./verdicts { Verdicts }
 
 // The table comes from comparing its noun, under the rulings that were last read from the file.
 spec fn is_current(table: Table) -> Bool {
@@ -126,14 +127,6 @@ data Worksheet {
 }
 
 Worksheet is cli.Cli { out as "--out FOLDER", cases as "--case" }
-
-data Verdicts {
-  right: List<Text>,  // a form that's correct
-  wrong: List<Text>,  // a form that isn't
-  overrule: Bool,     // allow forms that aren't disputed
-} where right.size + wrong.size > 0, "give a form with --right or --wrong"
-
-Verdicts is cli.Cli { right as "--right FORM", wrong as "--wrong FORM" }
 
 data Details {
   kotus_type: Int,       // its Kotus type, such as 5
@@ -342,65 +335,15 @@ fn explain(typed: Str, form: Str, decided: Decisions) -> u8 {
   0
 }
 
-spec fn Verdicts.gives(self, ruling: Ruling) -> Bool {
-  match ruling.verdict {
-    :right => @right.any(typed => spelling.for_matching(typed) == ruling.form)
-    :wrong => @wrong.any(typed => spelling.for_matching(typed) == ruling.form)
-  }
-}
-
-// The teacher may rule on a form that's disputed or has a ruling. When she overrules, she may also
-// rule on one that both sides give, and rule any word right.
-spec fn is_allowed(ruling: Ruling, cell: Cell, earlier: Rulings, overrule: Bool) -> Bool {
-  by_rules = cell.rules_give(ruling.form)
-  by_old_module = cell.by_old_module.has(ruling.form)
-  by_rules != by_old_module
-    or earlier.verdict(ruling.noun, cell.slot, ruling.form) is not none
-    or (overrule and by_rules and by_old_module)
-    or (overrule and ruling.verdict == :right and spelling.is_word(ruling.form))
-}
-
-// Says why this ruling, which is one of those that were typed, can't be made.
-fn objection(
-  ruling: Ruling,
-  typed: [Ruling],
-  cell: Cell,
-  earlier: Rulings,
-  overrule: Bool,
-) -> Text? {
-  claim (result is none)
-    == (is_allowed(ruling, cell, earlier, overrule)
-      and typed.all(other => other.form != ruling.form or other.verdict == ruling.verdict))
-
-  form = ruling.form
-  place = "the {ruling.slot.name()} of {ruling.noun}"
-  is_contradicted = typed.any(other => other.form == form and other.verdict != ruling.verdict)
-  can_overrule = key.may_overrule(cell, form, ruling.verdict)
-  if key.may_rule_on(ruling.noun, cell, form, earlier) or (overrule and can_overrule) {
-    return if is_contradicted { "{form} can't be both right and wrong" } else { none }
-  }
-
-  if not overrule {
-    would_help = can_overrule and not is_contradicted
-    hint = if would_help { "; add --overrule to rule on it anyway" } else { "" }
-    return "{form} isn't disputed in {place}{hint}"
-  }
-
-  match ruling.verdict {
-    :right => "\"{form}\" isn't one word of the letters a to z, å, ä and ö"
-    :wrong => "neither side gives {form} in {place}, and it has no ruling"
-  }
-}
-
 // Saves all of the verdicts, or none of them.
-fn rule(noun: Str, slot: Slot, verdicts: Verdicts, file: Path) -> u8 {
+fn rule(noun: Str, slot: Slot, given: Verdicts, file: Path) -> u8 {
   // It saves each verdict that the teacher gave, and no other.
   claim before teacher_file.save_rulings(path, saved) {
     path == file and every ruling: Ruling {
       saved.has(ruling)
         == (ruling.noun == spelling.for_matching(noun)
           and ruling.slot == slot
-          and verdicts.gives(ruling))
+          and given.gives(ruling))
     }
   }
 
@@ -408,7 +351,7 @@ fn rule(noun: Str, slot: Slot, verdicts: Verdicts, file: Path) -> u8 {
   claim before teacher_file.save_rulings(_, saved) {
     last teacher_file.load(file, _) returned earlier and any find_one returned compared {
       every ruling in saved {
-        is_allowed(ruling, compared.cell(slot), earlier.rulings, verdicts.overrule)
+        verdicts.is_allowed(ruling, compared.cell(slot), earlier.rulings, given.overrule)
       }
     }
   }
@@ -417,23 +360,10 @@ fn rule(noun: Str, slot: Slot, verdicts: Verdicts, file: Path) -> u8 {
 
   earlier = load(file)
   compared = find_one(noun, earlier.nouns)
-  word = compared.paradigm.noun.word
   cell = compared.cell(slot)
-  added = verdicts.right.map(form => Ruling {
-    noun: word,
-    slot,
-    form: spelling.for_matching(form),
-    verdict: :right,
-  })
-    + verdicts.wrong.map(form => Ruling {
-      noun: word,
-      slot,
-      form: spelling.for_matching(form),
-      verdict: :wrong,
-    })
-
+  added = given.as_rulings(compared.paradigm.noun.word, slot)
   for ruling in added {
-    if objection(ruling, added, cell, earlier.rulings, verdicts.overrule) is some(message) {
+    if verdicts.objection(ruling, added, cell, earlier.rulings, given.overrule) is some(message) {
       fail Stop { code: needs_attention, message }
     }
   }
@@ -531,7 +461,7 @@ fn run(options: Options) -> u8 {
     :explain(noun, form) =>
       explain(noun, spelling.for_matching(form), load(rulings_file, must_exist))
     :compare => compare(load(rulings_file, must_exist))
-    :rule(noun, case, number, verdicts) => rule(noun, Slot { case, number }, verdicts, rulings_file)
+    :rule(noun, case, number, given) => rule(noun, Slot { case, number }, given, rulings_file)
     :add(headword, genitive, partitive, partitive_plural, details) => {
       own = AddedNoun {
         headword: spelling.for_entry(headword),
