@@ -63,6 +63,21 @@ pub fn Compared.of(word: Str, added: [AddedNoun]) -> Compared {
   Compared { paradigm, cells }
 }
 
+// Compares a noun that's about to be added. Fails if it can't be.
+pub fn Compared.of_new(own: AddedNoun) -> Compared {
+  claim if succeeds {
+    result.paradigm.noun.added == own and OldModule.lookup(word: own.word()) returned none
+  }
+
+  claim if succeeds {
+    every cell in result.cells { cell.has_old_forms_of(result.paradigm.noun) }
+  }
+
+  paradigm = entry_checks.check_new_entry(own)
+  cells = compare_slots(paradigm, Slot.all())
+  Compared { paradigm, cells }
+}
+
 fn compare_slots(paradigm: Paradigm, slots: [Slot]) -> List<Cell> {
   claim if succeeds {
     result.map(cell => cell.slot) == slots and every cell in result {

@@ -48,6 +48,21 @@ pub fn look_up(word: Str, added: [AddedNoun]) -> Paradigm {
   check_added_entry(own) catch fault { fail Refusal.faulty_addition(fault.why) }
 }
 
+// Checks an entry that's about to be added, just as it will be checked each time that it's used.
+pub fn check_new_entry(own: AddedNoun) -> Paradigm {
+  claim if succeeds {
+    result.noun.added == own and OldModule.lookup(word: own.word()) returned none
+  }
+
+  claim if succeeds { is_checked(result) }
+
+  // An entry that the old module can't read is still its own.
+  word = own.word()
+  is_taken = (OldModule.lookup(word) is not none) catch _ { true }
+  if is_taken { fail Fault { why: "the old module already has {word}" } }
+  check_added_entry(own)
+}
+
 fn check_dictionary_entry(word: Str, entry: Entry) -> Paradigm {
   claim if succeeds {
     result.noun.word == word and result.noun.is_from(entry) and result.noun.added is none

@@ -18,6 +18,12 @@ test "an entry that the old module can't read is faulty"
   expect look_up("kauppa", []) fails :faulty("too few values")
 }
 
+test "a word that the old module has can't be added, even if its entry can't be read"
+    with OldModule = BrokenModule { entry: none } {
+  own = added_noun("kauppa kaupan kauppaa kauppoja 9 B")
+  expect check_new_entry(own) fails Fault { why: "the old module already has kauppa" }
+}
+
 test "an added entry with every fault is refused for each in turn" {
   var own = AddedNoun { ..added_noun("+vihko a/b c d 42 Z"), meaning: "\n" }
   expect first_fault(own).starts_with("the headword has to be")

@@ -18,7 +18,8 @@ import ./verdicts { Verdicts }
 // The table comes from comparing its noun, under the rulings that were last read from the file.
 spec fn is_current(table: Table) -> Bool {
   last teacher_file.load returned decided
-    and any Compared.of returned compared { table.is_from(compared, decided.rulings) }
+    and ((any Compared.of returned compared { table.is_from(compared, decided.rulings) })
+      or any Compared.of_new returned compared { table.is_from(compared, decided.rulings) })
 }
 
 spec fn Command.has_no_rare(self) -> Bool {
@@ -376,13 +377,12 @@ fn rule(noun: Str, slot: Slot, given: Verdicts, file: Path) -> u8 {
   0
 }
 
-// The entry is checked just as it will be each time that it's used.
 fn add(own: AddedNoun, file: Path) -> u8 {
   // It saves just what was given, and only once that has been compared as a noun of the teacher's.
   claim before teacher_file.save_noun(path, saved) {
     path == file
       and saved == own
-      and any Compared.of returned compared {
+      and any Compared.of_new returned compared {
         compared.paradigm.noun.added == own and OldModule.lookup(word: own.word()) returned none
       }
   }
@@ -390,14 +390,7 @@ fn add(own: AddedNoun, file: Path) -> u8 {
   claim if succeeds { teacher_file.save_noun returned _ }
 
   decided = load(file)
-  word = own.word()
-  taken = cannot_add(own, "the old module already has {word}")
-  compared = Compared.of(word, [own]) catch refusal {
-    fail if refusal is :faulty_addition(why) { cannot_add(own, why) } else { taken }
-  }
-
-  if compared.paradigm.noun.added is none { fail taken }
-
+  compared = Compared.of_new(own) catch fault { fail cannot_add(own, fault.why) }
   did_replace = teacher_file.save_noun(file, own) catch e {
     fail Stop { code: cannot_run, message: "can't save the noun: {e}" }
   }
