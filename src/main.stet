@@ -2,15 +2,16 @@ import cli
 import io
 import system
 import ./added_nouns { AddedNoun }
+import ./command_line { Options, Worksheet }
 import ./comparison { Compared }
-import ./exercises { Exercise, PerNoun }
+import ./exercises { Exercise }
 import ./grammar
 import ./key { Table }
 import ./old_module { OldModule }
 import ./reports
 import ./rulings { Ruling, Rulings }
 import ./sheets
-import ./slots { Case, Number, Slot }
+import ./slots { Case, Slot }
 import ./spelling
 import ./teacher_file { Decisions }
 import ./verdicts { Verdicts }
@@ -20,14 +21,6 @@ spec fn is_current(table: Table) -> Bool {
   last teacher_file.load returned decided
     and ((any Compared.of returned compared { table.is_from(compared, decided.rulings) })
       or any Compared.of_new returned compared { table.is_from(compared, decided.rulings) })
-}
-
-spec fn Command.has_no_rare(self) -> Bool {
-  match self {
-    :table(_, display) => display.no_rare
-    :sheets(_, sheet) => sheet.no_rare
-    else => false
-  }
 }
 
 // The table shows a current one, and leaves out rare forms just if the command says --no-rare.
@@ -97,51 +90,6 @@ claim never uses files except [
   teacher_file.remove_noun,
   sheets.save,
 ]
-
-// Makes Finnish noun tables and practice sheets.
-data Options {
-  rulings: cli.File?,  // where your rulings and nouns are kept (default: rulings.json)
-  command: Command,
-}
-
-type Command =
-  | list  // list the nouns in the dictionary, and yours
-  | table(nouns: Words, Display)  // print each noun's case table
-  | sheets(nouns: Words, Worksheet)  // write case tables, exercises and an answer key
-  | explain(noun: Text, form: Text)  // show each change that makes a form
-  | compare  // check every form of every noun against the old module
-  | rule(noun: Text, case: Case, number: Number, Verdicts)  // rule forms right or wrong
-  // add a noun of your own, or replace one
-  | add(headword: Text, genitive: Text, partitive: Text, partitive_plural: Text, Details)
-  | remove(noun: Text)  // remove a noun that you added
-
-data Display {
-  no_rare: Bool,  // leave out the rare forms
-}
-
-data Worksheet {
-  out: cli.File?,         // the folder to write in (default: sheets)
-  cases: List<Case>,      // ask only for this case
-  per_noun: PerNoun = 4,  // exercises for each noun
-  seed: Int = 1,          // another number gives other exercises
-  no_rare: Bool,          // leave the rare forms out of the tables
-}
-
-Worksheet is cli.Cli { out as "--out FOLDER", cases as "--case" }
-
-data Details {
-  kotus_type: Int,       // its Kotus type, such as 5
-  gradation: Text = "",  // its Kotus gradation letter, if it has one
-  meaning: Text,         // what it means
-}
-
-Details is cli.Cli {
-  kotus_type as "--type NUMBER", gradation as "--gradation LETTER", meaning as "--meaning TEXT"
-}
-
-type Words = List<Text> where it.size > 0
-
-Options is cli.Cli { rulings as "--rulings FILE", command as "COMMAND" }
 
 // Ends the run with this exit code.
 type Stop { code: u8, message: Text }
@@ -337,7 +285,7 @@ fn explain(typed: Str, form: Str, decided: Decisions) -> u8 {
 }
 
 // Saves all of the verdicts, or none of them.
-fn rule(noun: Str, slot: Slot, given: Verdicts, file: Path) -> u8 {
+fn rule(noun: Str, slot: Slot, given: Verdicts, earlier: Decisions, file: Path) -> u8 {
   // It saves each verdict that the teacher gave, and no other.
   claim before teacher_file.save_rulings(path, saved) {
     path == file and every ruling: Ruling {
@@ -350,7 +298,7 @@ fn rule(noun: Str, slot: Slot, given: Verdicts, file: Path) -> u8 {
 
   // Nothing is saved unless every one of them is allowed.
   claim before teacher_file.save_rulings(_, saved) {
-    last teacher_file.load(file, _) returned earlier and any find_one returned compared {
+    any find_one returned compared {
       every ruling in saved {
         verdicts.is_allowed(ruling, compared.cell(slot), earlier.rulings, given.overrule)
       }
@@ -359,7 +307,6 @@ fn rule(noun: Str, slot: Slot, given: Verdicts, file: Path) -> u8 {
 
   claim if succeeds { teacher_file.save_rulings returned _ }
 
-  earlier = load(file)
   compared = find_one(noun, earlier.nouns)
   cell = compared.cell(slot)
   added = given.as_rulings(compared.paradigm.noun.word, slot)
@@ -377,7 +324,7 @@ fn rule(noun: Str, slot: Slot, given: Verdicts, file: Path) -> u8 {
   0
 }
 
-fn add(own: AddedNoun, file: Path) -> u8 {
+fn add(own: AddedNoun, decided: Decisions, file: Path) -> u8 {
   // It saves just what was given, and only once that has been compared as a noun of the teacher's.
   claim before teacher_file.save_noun(path, saved) {
     path == file
@@ -389,7 +336,6 @@ fn add(own: AddedNoun, file: Path) -> u8 {
 
   claim if succeeds { teacher_file.save_noun returned _ }
 
-  decided = load(file)
   compared = Compared.of_new(own) catch fault { fail cannot_add(own, fault.why) }
   did_replace = teacher_file.save_noun(file, own) catch e {
     fail Stop { code: cannot_run, message: "can't save the noun: {e}" }
@@ -429,6 +375,11 @@ fn run(options: Options) -> u8 {
   // No dispute is settled behind the teacher's back.
   claim if options.command is not :rule(_, _, _, _) { teacher_file.save_rulings never called }
 
+  // What may be ruled on is judged by the file that the rulings are saved in.
+  claim before rule(_, _, _, earlier, path) {
+    last teacher_file.load(path, _) returned loaded and earlier == loaded
+  }
+
   // A noun is saved only by `add`, and dropped only by a `remove` that names it.
   claim if options.command is not :add(_, _, _, _, _) { teacher_file.save_noun never called }
   claim before teacher_file.remove_noun(_, word) {
@@ -442,36 +393,18 @@ fn run(options: Options) -> u8 {
       or (fails Stop { code: 2, .. } and print never called and sheets.save never called)
   }
 
-  rulings_file: Path = if options.rulings is some(file) { file.path() } else { "rulings.json" }
-
-  // A named file that's missing is likely a typing slip, so only `rule` and `add` go on without it.
-  must_exist = options.rulings is not none
+  file = options.rulings_file()
+  decided = load(file, options.needs_existing_file())
   match options.command {
-    :list => list(load(rulings_file, must_exist).nouns)
-    :table(words, display) => print_tables(words, display.no_rare, load(rulings_file, must_exist))
-    :sheets(words, sheet) =>
-      write_sheets(words, sheet, load(rulings_file, must_exist), rulings_file)
-    :explain(noun, form) =>
-      explain(noun, spelling.for_matching(form), load(rulings_file, must_exist))
-    :compare => compare(load(rulings_file, must_exist))
-    :rule(noun, case, number, given) => rule(noun, Slot { case, number }, given, rulings_file)
-    :add(headword, genitive, partitive, partitive_plural, details) => {
-      own = AddedNoun {
-        headword: spelling.for_entry(headword),
-        genitive: spelling.for_entry(genitive),
-        partitive: spelling.for_entry(partitive),
-        partitive_plural: spelling.for_entry(partitive_plural),
-        kotus_type: details.kotus_type,
-        gradation: details.gradation,
-        meaning: details.meaning,
-      }
-
-      add(own, rulings_file)
-    }
-    :remove(noun) => {
-      _ = load(rulings_file, must_exist)  // This stops at a missing or damaged file.
-      remove(spelling.for_matching(noun), rulings_file)
-    }
+    :list => list(decided.nouns)
+    :table(words, display) => print_tables(words, display.no_rare, decided)
+    :sheets(words, sheet) => write_sheets(words, sheet, decided, file)
+    :explain(noun, form) => explain(noun, spelling.for_matching(form), decided)
+    :compare => compare(decided)
+    :rule(noun, case, number, given) => rule(noun, Slot { case, number }, given, decided, file)
+    :add(headword, genitive, partitive, partitive_plural, details) =>
+      add(details.added_noun(headword, genitive, partitive, partitive_plural), decided, file)
+    :remove(noun) => remove(spelling.for_matching(noun), file)
   }
 }
 
