@@ -62,8 +62,6 @@ pub fn settle(word: Str, cell: Cell, rulings: Rulings) -> Outcome {
   }
 
   // An answer is held back only for a missing ruling, or because no form is left.
-  claim (result is :awaits_ruling)
-    == cell.disputed().any(text => rulings.verdict(word, cell.slot, text) is none)
   claim (result is :awaits_ruling) == lacks_ruling(word, cell, rulings)
   claim if result is :all_ruled_wrong {
     every text: Text {
@@ -207,7 +205,8 @@ pub spec fn Table.shows(self, whole: Table, no_rare: Bool) -> Bool {
 pub fn Table.shown(self, no_rare: Bool) -> Table {
   claim result.shows(self, no_rare)
 
-  // No answer is left blank, loses a form that isn't rare, or gains a form.
+  // No answer is left blank, loses a form that isn't rare, or gains a form. The claim above says
+  // this only through `is_common_part_of`, which is worded like the code and could share its slip.
   claim every slot: Slot {
     if @outcomes.get(slot) is some(:settled(answer)) {
       result.outcomes.get(slot) is some(:settled(kept))
