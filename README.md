@@ -107,7 +107,8 @@ can't show how it's made. `compare` lists these rulings too, with `both sides` o
 
 Your rulings and your nouns are kept in rulings.json in the current folder, or in the file that
 `--rulings` names. If the named file doesn't exist, `rule` and `add` make it, while the other
-commands stop with exit code 2. A damaged file stops every command with that code.
+commands stop with exit code 2. Without the option, a missing rulings.json just means that you have
+no rulings or nouns yet. A damaged file stops every command with exit code 2.
 
 ## Adding a noun
 Give the headword and a textbook's three forms: the genitive singular, the partitive singular and
@@ -185,7 +186,7 @@ side gives as it is, so they don't show that it's good Finnish, and nothing is p
   forms are ruled wrong. Otherwise it has exactly the forms that you last ruled right, and those that
   both sides give and that have no ruling, with the rare ones last. This goes for the tables and the key.
 - **Leaving out rare forms.** `--no-rare` takes just the rare forms out of the tables, unless an answer
-  has no others. The exercises and the key come from the whole tables.
+  has no others, and keeps the rest in order. The exercises and the key come from the whole tables.
 - **The exercises.** They're drawn from the answers in the chosen cases that aren't held back. Each
   noun gets the number that you asked for, or all that it has, and none of its answers is asked twice.
 - **The comparison.** `compare` passes only if every form of every noun was compared and no dispute
@@ -201,7 +202,7 @@ side gives as it is, so they don't show that it's good Finnish, and nothing is p
 ### What's only tested
 - **The Finnish** is tested against hand-written forms for each type and gradation, and against the
   old module for every noun. One author wrote all three, so a teacher's eye is still worth having,
-  most of all on the rare variants.
+  most of all on which variants are marked rare.
 - **Compiling the rules, and each step of an explanation,** are tested against slow and obvious
   versions, on every form of every noun.
 - **Reading what you type** is tested on examples. That covers passing on your words and options,
@@ -227,6 +228,19 @@ and run `compare`. A new rule also needs a line in `worked_steps`, in src/gramma
 Read a new noun's table yourself too, since `compare` can't find a mistake that both sides make.
 They share its type, so *kana* entered as type 10 gets *kanien* from both. The dictionary can't mark
 a compound, so *rautatie* would get *rautatiessa* there. Use `add` for those.
+
+A noun passes through these modules in src/, in this order.
+1. main.stet reads the command line (command_line.stet) and the rulings file (teacher_file.stet), and
+   calls one of the commands in commands.stet. It also has the claims about the whole program.
+2. entry_checks.stet finds the noun's entry, and has its checks in the order that they refuse it. A
+   teacher's entry is read by added_nouns.stet, and noun_types.stet says what each type allows.
+3. grammar.stet inflects the noun, and comparison.stet sets the old module's forms beside the rules'.
+4. key.stet settles each answer under the rulings. verdicts.stet decides what may be ruled on.
+5. exercises.stet chooses the exercises, sheets.stet writes the pages, and reports.stet lays out what's
+   printed.
+
+A module's tests are in the .tests file beside it. Each command's tests are in src/scenes/, where they
+run the whole program on a simulated machine, and the scripts in test/ run the built one.
 
 Before you commit, run `stet prove --thorough` and then `stet test --thorough --scripts`. NOTES.md has
 the rules that any change has to keep, and `stet prove --list-claims` lists all that's proved.
